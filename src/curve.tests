@@ -1,0 +1,17 @@
+import ./helpers { curve_of }
+
+fn zigzag() -> Curve {
+  curve_of([(0.0, 10.0), (2.0, 30.0), (3.0, 0.0), (7.0, 20.0)])
+}
+
+test "a curve is straight between its points, and level beyond them" {
+  xs = [-5.0, 0.0, 1.0, 2.0, 2.5, 6.0, 7.0, 99.0]
+  expect xs.map(x => zigzag().at(x)) == [10.0, 10.0, 20.0, 30.0, 15.0, 15.0, 20.0, 20.0]
+}
+
+test "a range takes in both ends and the peaks between them" {
+  expect zigzag().range(0.5, 1.0) == Range { low: 15.0, high: 20.0 }
+  expect zigzag().range(1.0, 2.5) == Range { low: 15.0, high: 30.0 }
+  expect zigzag().range(1.0, 7.0) == Range { low: 0.0, high: 30.0 }
+  expect zigzag().range(2.0, 2.0) == Range { low: 30.0, high: 30.0 }
+}
