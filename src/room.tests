@@ -1,0 +1,43 @@
+import ./helpers { curve_of }
+
+fn refusal(text: Str) -> List<Text> {
+  _ = parse(text) catch e { return e.reasons }
+  []
+}
+
+test "columns are found by their headings, as a spreadsheet saves them" {
+  room = parse("\u{feff}Note, RH ,Hours\r\n\"doors, open\", 45.5,-1\r\n\r\n,100,2.5\r\n")
+  expect room.points == curve_of([(-1.0, 45.5), (2.5, 100.0)]).points
+}
+
+test "every bad cell is named, and blank rows are counted" {
+  expect refusal("hours,rh\n0,100.1\n\nnoon,\n2,nan\n3,-1\n4,50\n") == [
+    "row 2: rh must be a number from 0 to 100",
+    "row 4: hours must be a number",
+    "row 4: rh must be a number from 0 to 100",
+    "row 5: rh must be a number from 0 to 100",
+    "row 6: rh must be a number from 0 to 100",
+  ]
+}
+
+test "time has to move forward" {
+  expect refusal("hours,rh\n0,50\n0,60\n5,50\n4,50\n") == [
+    "rows 2 and 3: hours must rise, but goes from 0 to 0",
+    "rows 4 and 5: hours must rise, but goes from 5 to 4",
+  ]
+}
+
+test "a file that isn't a history is refused" {
+  expect refusal(each("", "0,50\n1,50\n", "hours;rh\n0;50\n"))
+    == ["the first row must have the headings hours and rh"]
+  expect refusal(each("hours,rh\n", "hours,rh\n0,50\n"))
+    == ["there must be at least two rows of numbers"]
+  expect refusal("hours,rh\n0,50\n1,50,5\n")
+    == ["a row has a different number of cells than the header, on line 3"]
+}
+
+test "a damaged file is read or refused, without a crash" (position: u8, byte: u8) {
+  var bytes = copy "hours,rh\n0,50\n\"1.5\",6e1\n".bytes
+  bytes[Int(position) % bytes.size] = byte
+  _ = refusal(bytes.utf8_lossy())
+}

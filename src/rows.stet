@@ -1,0 +1,78 @@
+// Reads two columns of numbers from a CSV file, and keeps each row's number for messages.
+import csv
+import ./curve { Curve, Point }
+
+// `number` is what a spreadsheet shows beside the row, so the header is row 1.
+pub data Row { number: Int, point: Point }
+
+// Why a file can't be used, as one message for each fault.
+pub data Refusal { reasons: List<Text> }
+
+pub table Column | low: F64        | high: F64       | expected: Str {
+  hours          | F64.min_value() | F64.max_value() | "a number"
+  rh             | 0.0             | 100.0           | "a number from 0 to 100"
+  water          | 0.0             | F64.max_value() | "a number that's 0 or more"
+}
+
+// Columns are found by their headings, and any others are ignored.
+pub fn read(text: Str, x: Column, y: Column) -> List<Row> {
+  read_csv(text, x, y) catch csv.ParseError(e) { fail Refusal { reasons: ["{e}"] } }
+}
+
+fn read_csv(text: Str, x: Column, y: Column) -> List<Row> {
+  var reader = csv.named_reader(text, ',')
+  reader.rename_columns(name => name.trim().lower_ascii())
+  if not (reader.names.has(x.name) and reader.names.has(y.name)) {
+    fail Refusal { reasons: ["the first row must have the headings {x.name} and {y.name}"] }
+  }
+
+  var rows = List<Row>(), reasons = List<Text>()
+  while reader.next() {
+    x_value = read_cell(reader, x, edit reasons)
+    y_value = read_cell(reader, y, edit reasons)
+    if x_value is some(across) and y_value is some(up) {
+      rows.push(Row { number: reader.row_number, point: Point { x: across, y: up } })
+    }
+  }
+
+  if not reasons.is_empty() { fail Refusal { reasons } }
+  rows
+}
+
+fn read_cell(reader: csv.Reader, column: Column, edit reasons: List<Text>) -> F64? {
+  cell = reader.get(column.name) else panic("the headings were checked")
+  if cell.trim().to_float() is some(value) and column.low <= value <= column.high { return value }
+  reasons.push("row {reader.row_number}: {column.name} must be {column.expected}")
+  none
+}
+
+// Joins the rows up. There must be two or more, and their x column must rise.
+pub fn to_curve(rows: [Row], x: Column) -> Curve {
+  claim succeeds
+    == (rows.size >= 2 and every i in 1..rows.size { rows[i - 1].point.x < rows[i].point.x })
+  claim if succeeds {
+    result.points.size == rows.size
+      and every i in 0..rows.size { identical(result.points[i], rows[i].point) }
+  }
+
+  if rows.size < 2 {
+    fail Refusal { reasons: ["there must be at least two rows of numbers"] }
+  }
+
+  var reasons = List<Text>()
+  for i in 1..rows.size {
+    (before, after) = (rows[i - 1], rows[i])
+    if not before.point.x < after.point.x {
+      reasons.push(
+        "rows {before.number} and {after.number}: {x.name} must rise, "
+          + "but goes from {before.point.x} to {after.point.x}"
+      )
+    }
+  }
+
+  if not reasons.is_empty() { fail Refusal { reasons } }
+
+  var curve = Curve(rows[0].point)
+  for row in rows[1..] { curve.push(row.point) }
+  curve
+}
