@@ -1,0 +1,52 @@
+// The gel's isotherm: grams of water that a gram of dry gel holds, against % RH.
+import ./curve { Curve, Range }
+import ./rows { Refusal, Row }
+
+pub type Isotherm { pub readonly curve: Curve }
+  // Damper air never leaves the gel drier. That gives each implicit step exactly one solution.
+  claim every i in 1..@curve.points.size { not @curve.points[i].y < @curve.points[i - 1].y }
+
+pub fn parse(text: Str) -> Isotherm { Isotherm.from_rows(rows.read(text, :rh, :water)) }
+
+pub fn Isotherm.from_rows(table: [Row]) -> Isotherm {
+  claim succeeds
+    == (table.size >= 2 and every i in 1..table.size {
+      table[i - 1].point.x < table[i].point.x and not table[i].point.y < table[i - 1].point.y
+    })
+
+  curve = rows.to_curve(table, :rh)
+  falls = find_falls(table)
+  if not falls.is_empty() {
+    fail Refusal { reasons: falls.map(i => describe_fall(table[i - 1], table[i])) }
+  }
+
+  Isotherm { curve }
+}
+
+// Returns the position of each row that holds less water than the one before it.
+fn find_falls(table: [Row]) -> List<Int> {
+  claim every i in result {
+    1 <= i < table.size and table[i].point.y < table[i - 1].point.y
+  }
+
+  claim every i in 1..table.size {
+    if table[i].point.y < table[i - 1].point.y { result.has(i) }
+  }
+
+  var falls = List<Int>()
+  for i in 1..table.size {
+    if table[i].point.y < table[i - 1].point.y { falls.push(i) }
+  }
+
+  falls
+}
+
+fn describe_fall(before: Row, after: Row) -> Text {
+  "rows {before.number} and {after.number}: the isotherm decreases, from {before.point.y} g/g at "
+    + "{before.point.x} % RH to {after.point.y} g/g at {after.point.x} % RH"
+}
+
+pub fn Isotherm.water_at(self, rh: F64) -> F64 { @curve.at(rh) }
+
+// The humidities that the table covers.
+pub fn Isotherm.coverage(self) -> Range { Range { low: @curve.first().x, high: @curve.last().x } }

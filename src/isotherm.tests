@@ -1,0 +1,44 @@
+fn refusal(text: Str) -> List<Text> {
+  _ = parse(text) catch e { return e.reasons }
+  []
+}
+
+test "an isotherm may be level in places, and needn't cover every humidity" {
+  isotherm = parse("rh,water\n20,0.125\n40,0.25\n80,0.25\n")
+  expect isotherm.water_at(30.0) == 0.1875
+  expect isotherm.water_at(60.0) == 0.25
+  expect isotherm.coverage() == Range { low: 20.0, high: 80.0 }
+}
+
+test "each decrease is named, however small" {
+  expect refusal("rh,water\n0,0.01\n20,0\n\n40,0.2\n60,0.3\n80,0.299999999999\n") == [
+    "rows 2 and 3: the isotherm decreases, from 0.01 g/g at 0 % RH to 0 g/g at 20 % RH",
+    "rows 6 and 7: the isotherm decreases, from 0.3 g/g at 60 % RH to 0.299999999999 g/g at 80 % RH",
+  ]
+}
+
+test "a decrease can't hide in rows that are out of order, or that share a humidity" {
+  expect refusal("rh,water\n60,0.1\n40,0.2\n40,0.3\n") == [
+    "rows 2 and 3: rh must rise, but goes from 60 to 40",
+    "rows 3 and 4: rh must rise, but goes from 40 to 40",
+  ]
+}
+
+test "gel can't hold less than no water" {
+  expect refusal("rh,water\n0,-0.1\n50,0.2\n") == ["row 2: water must be a number that's 0 or more"]
+}
+
+type Level = Int where 0 <= it <= 3
+
+test "exactly the offending rows are named" (first: Level, second: Level, more: List<Level>) {
+  var levels: List<Int> = [first, second]
+  for level in more { levels.push(level) }
+
+  var text = "rh,water\n", expected = List<Text>()
+  for i, level in levels {
+    text.add("{F64(i) * 100.0 / F64(levels.size)},{level}\n")
+    if i > 0 and level < levels[i - 1] { expected.push("rows {i + 1} and {i + 2}") }
+  }
+
+  expect refusal(text).map(reason => "{reason.cut(':').0}") == expected
+}
