@@ -1,7 +1,35 @@
 import ./curve { Curve, Point }
+import ./isotherm { Isotherm }
+import ./model { Case }
 
 pub fn curve_of(pairs: [(F64, F64)]) -> Curve {
   var result = Curve(Point { x: pairs[0].0, y: pairs[0].1 })
   for (x, y) in pairs[1..] { result.push(Point { x, y }) }
   result
+}
+
+pub fn isotherm_of(lines: Str) -> Isotherm {
+  isotherm.parse("rh,water\n{lines}") catch _ { panic("the test's isotherm is valid") }
+}
+
+// Its air holds 0.1 g of water for each % RH, and its gel 4 g.
+pub fn plain_case() -> Case {
+  Case {
+    volume: 0.5,
+    saturation: 20.0,
+    leak_per_day: 1.0,
+    gel_grams: 1000.0,
+    exchange_per_hour: 0.5,
+    isotherm: isotherm_of("0,0\n100,0.4"),
+  }
+}
+
+pub type Rh = Int where 0 <= it <= 100
+
+pub table Shape | lines: Str {
+  straight      | "0,0\n100,0.4"
+  silica        | "0,0\n20,0.11\n40,0.22\n60,0.31\n80,0.35\n100,0.36"
+  stairs        | "0,0\n20,0\n30,0.2\n60,0.2\n65,0.4\n100,0.4"
+  level         | "0,0.2\n100,0.2"
+  cliff         | "0,0\n50,0.1\n50.000001,0.3\n100,0.4"
 }
