@@ -1,0 +1,78 @@
+import ./helpers { curve_of, plain_case }
+
+// The accuracy that README.md gives, in % RH.
+const accuracy = 0.01
+
+fn steady(rh: F64, hours: F64) -> Curve { curve_of([(0.0, rh), (hours, rh)]) }
+
+fn settled_at(rh: F64) -> Start { Start { air_rh: rh, gel_rh: rh } }
+
+// Compares the end of each step, and the middle of the line that's drawn across it.
+fn expect_follows(run: Run, exact: fn(F64) -> F64) {
+  points = run.humidity.points
+  for i in 1..points.size {
+    for hours in [points[i].x, (points[i - 1].x + points[i].x) / 2.0] {
+      expect run.humidity.at(hours).is_near(exact(hours), accuracy / 10.0)
+    }
+  }
+}
+
+test "an empty case lags behind a ramp as the formula says" {
+  case = Case { ..plain_case(), gel_grams: 0.0 }
+  run = simulate(case, curve_of([(0.0, 30.0), (100.0, 80.0)]), settled_at(30.0))
+  expect_follows(run, hours => 30.0 + 0.5 * (hours - 24.0 * (1.0 - (-hours / 24.0).exp())))
+}
+
+test "air and gel in a sealed case meet as the formula says" {
+  rate = each(1e-4, 0.5, 1e9)
+  case = Case { ..plain_case(), leak_per_day: 0.0, exchange_per_hour: rate }
+  run = simulate(case, steady(0.0, 1000.0), Start { air_rh: 91.0, gel_rh: 50.0 })
+  expect_follows(run, hours => 51.0 + 40.0 * (-41.0 * rate * hours).exp())
+  expect run.balance.leaked == 0.0
+}
+
+test "fast gel with 40 times the air's capacity slows a leak 41 times, in few steps" {
+  case = Case { ..plain_case(), exchange_per_hour: 1e6 }
+  run = simulate(case, steady(70.0, 8760.0), settled_at(50.0))
+  expect_follows(run, hours => 70.0 - 20.0 * (-hours / 24.0 / 41.0).exp())
+  expect run.balance.leaked.is_near(4.1 * (run.humidity.last().y - 50.0), 1e-4)
+  expect run.humidity.points.size < 1000
+}
+
+test "a one-second spike in a quiet year reaches the case in full" {
+  second = 1.0 / 3600.0
+  room = curve_of([
+    (0.0, 50.0),
+    (5000.0, 50.0),
+    (5000.0 + second / 2.0, 100.0),
+    (5000.0 + second, 50.0),
+    (8760.0, 50.0),
+  ])
+  run = simulate(
+    Case { ..plain_case(), gel_grams: 0.0, leak_per_day: 24.0 },
+    room,
+    settled_at(50.0),
+  )
+
+  // The quiet months take one step, and the spike lets in its area times the leak rate.
+  expect run.humidity.points[1].x == 5000.0
+  expect (run.humidity.range(0.0, 8760.0).high - 50.0).is_near(25.0 * second, 1e-5)
+}
+
+test "a run is rejected when rounding loses the gel's water" {
+  case = Case { ..plain_case(), gel_grams: 1e20 }
+  expect simulate(case, steady(70.0, 100.0), settled_at(50.0)) fails :unbalanced(_, _)
+}
+
+test "a run is rejected when its numbers overflow" {
+  expect simulate(
+    plain_case(),
+    curve_of([(-1e308, 40.0), (1e308, 60.0)]),
+    settled_at(50.0),
+  ) fails :unsolvable(_)
+}
+
+test "a run is rejected when it needs shorter steps than its clock can count" {
+  room = curve_of([(1e17, 70.0), (2e17, 70.0)])
+  expect simulate(plain_case(), room, settled_at(50.0)) fails :unsolvable(_)
+}
