@@ -1,0 +1,39 @@
+// Finds when a humidity history first goes outside a range.
+import ./curve { Curve, Range, mix }
+
+// How far past a limit the humidity has to go, in % RH. A case that settles exactly on a limit may
+// be computed a little beyond it, by up to one step's error, and that isn't an excursion.
+const margin = 1e-4
+
+pub type Side = below | above
+
+pub data Excursion { hours: F64, side: Side, is_from_start: Bool }
+
+pub spec fn is_outside(rh: F64, range: Range) -> Bool {
+  rh < range.low - 0.0001 or rh > range.high + 0.0001
+}
+
+pub fn first(history: Curve, range: Range) -> Excursion? {
+  claim (result is not none) == any point in history.points { is_outside(point.y, range) }
+
+  // The warning never comes late.
+  claim if result is some(found) {
+    every point in history.points {
+      if is_outside(point.y, range) { not point.x < found.hours }
+    }
+  }
+
+  (low, high) = (range.low - margin, range.high + margin)
+  at = try history.points.find_where(point => point.y < low or point.y > high)
+  outside = history.points[at]
+  (side, limit) = if outside.y < low { (Side.below, low) } else { (Side.above, high) }
+  if at == 0 {
+    return Excursion { hours: outside.x, side, is_from_start: true }
+  }
+
+  inside = history.points[at - 1]
+  crossing = mix(inside.x, outside.x, (limit - inside.y) / (outside.y - inside.y))
+
+  // Rounding could put the crossing just past the end of its step.
+  Excursion { hours: min(crossing, outside.x), side, is_from_start: false }
+}
