@@ -31,6 +31,8 @@ pub fn Case.saturated_grams(self) -> F64 { @volume * @saturation }
 
 pub fn Case.air_grams_per_rh(self) -> F64 { @saturated_grams() / 100.0 }
 
+pub fn Case.has_active_gel(self) -> Bool { @gel_grams > 0.0 and @exchange_per_hour > 0.0 }
+
 // The fraction of the way to the isotherm that the gel goes in an implicit step.
 pub fn Case.gel_progress(self, hours: F64) -> F64 {
   exchanges = @exchange_per_hour * hours

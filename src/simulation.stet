@@ -1,6 +1,7 @@
 // Runs a case through the room's whole history.
 import ./balance { Balance }
 import ./curve { Curve, Point, y_between }
+import ./excursion { Excursion }
 import ./model { Case, State }
 import ./stepping
 
@@ -8,7 +9,11 @@ import ./stepping
 pub data Start { air_rh: F64, gel_rh: F64 }
 
 // Why a run has no result.
-pub type Rejection = unbalanced(hours: F64, balance: Balance) | unsolvable(hours: F64)
+pub type Rejection =
+  | unbalanced(hours: F64, balance: Balance)
+  | unsolvable(hours: F64)
+  | gel_off_isotherm
+  | air_off_isotherm(Excursion)
 
 pub type Run {
   pub readonly humidity: Curve,  // The case's % RH at the start, and at the end of each step.
@@ -20,6 +25,8 @@ pub type Run {
 }
 
 pub fn simulate(case: Case, room: Curve, start: Start) -> Run {
+  require room.points.size >= 2
+
   // A step ends on every reading, so none passes over one, and the run ends on the last.
   claim if succeeds {
     every reading in room.points { result.has_stop_at(reading.x) }
@@ -28,7 +35,18 @@ pub fn simulate(case: Case, room: Curve, start: Start) -> Run {
   claim if succeeds { result.hours() == room.last().x }
   claim if succeeds { result.balance.holds() }
 
-  require room.points.size >= 2
+  // No result depends on what the gel does beyond the isotherm's rows.
+  claim if succeeds and case.gel_grams > 0.0 and case.exchange_per_hour > 0.0 {
+    case.isotherm.curve.first().x <= start.gel_rh <= case.isotherm.curve.last().x
+      and every point in result.humidity.points {
+        not excursion.is_outside(point.y, case.isotherm.coverage())
+      }
+  }
+
+  coverage = case.isotherm.coverage()
+  if case.has_active_gel() and not coverage.low <= start.gel_rh <= coverage.high {
+    fail Rejection.gel_off_isotherm
+  }
 
   state = State { rh: start.air_rh, load: case.isotherm.water_at(start.gel_rh) }
   var run = Run {
@@ -46,6 +64,10 @@ pub fn simulate(case: Case, room: Curve, start: Start) -> Run {
     invariant i == 1 or run.balance.holds()
 
     run.advance(case, room.points[i - 1], room.points[i])
+  }
+
+  if case.has_active_gel() and excursion.first(run.humidity, coverage) is some(found) {
+    fail Rejection.air_off_isotherm(found)
   }
 
   run

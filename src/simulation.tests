@@ -1,4 +1,4 @@
-import ./helpers { curve_of, plain_case }
+import ./helpers { curve_of, isotherm_of, plain_case }
 
 // The accuracy that README.md gives, in % RH.
 const accuracy = 0.01
@@ -75,4 +75,39 @@ test "a run is rejected when its numbers overflow" {
 test "a run is rejected when it needs shorter steps than its clock can count" {
   room = curve_of([(1e17, 70.0), (2e17, 70.0)])
   expect simulate(plain_case(), room, settled_at(50.0)) fails :unsolvable(_)
+}
+
+fn partly_measured() -> Case {
+  Case { ..plain_case(), isotherm: isotherm_of("40,0.16\n60,0.24") }
+}
+
+test "the room may go beyond the isotherm, but the case may not" {
+  case = Case { ..partly_measured(), exchange_per_hour: 1e6 }
+  expect simulate(case, steady(70.0, 600.0), settled_at(50.0)).humidity.last().y < 60.0
+
+  _ = simulate(case, steady(70.0, 700.0), settled_at(50.0)) catch :air_off_isotherm(found) {
+    expect found.hours.is_near(24.0 * 41.0 * 2.0.ln(), 0.1) and found.side == :above
+    return
+  }
+
+  panic("the run wasn't rejected")
+}
+
+test "a case may settle on the isotherm's last row" {
+  run = simulate(partly_measured(), steady(60.0, 1e6), settled_at(50.0))
+  expect run.humidity.last().y.is_near(60.0, 1e-4)
+}
+
+test "the gel has to start on its isotherm" {
+  start = Start { air_rh: 50.0, gel_rh: each(39.9, 60.1) }
+  expect simulate(partly_measured(), steady(50.0, 1.0), start) fails :gel_off_isotherm
+}
+
+test "the isotherm doesn't matter if no gel takes part" {
+  case = each(
+    Case { ..partly_measured(), gel_grams: 0.0 },
+    Case { ..partly_measured(), exchange_per_hour: 0.0 },
+  )
+  run = simulate(case, steady(90.0, 100.0), settled_at(10.0))
+  expect_follows(run, hours => 90.0 - 80.0 * (-hours / 24.0).exp())
 }
