@@ -1,0 +1,149 @@
+// These tests run the real main on a simulated machine.
+import server/scenarios { CommandResult, run_command }
+
+// The case's air holds 0.1 g of water for each % RH, and so does each 25 g of its gel.
+const usual = [
+  ("room", "damp"),
+  ("isotherm", "straight"),
+  ("volume", "0.5"),
+  ("saturation", "20"),
+  ("leak", "1"),
+  ("gel", "0"),
+  ("exchange", "1e6"),
+  ("safe-low", "40"),
+  ("safe-high", "60"),
+]
+
+// Runs the command with these options, and the usual values of the others.
+fn casehum(options: Str) -> CommandResult {
+  var line = "{options}"
+  for (name, value) in usual {
+    if not options.contains("--{name} ") { line.add(" --{name} {value}") }
+  }
+
+  run_command(line)
+}
+
+fn with_files(scene: fn()) {
+  scenarios.run(
+    main,
+    autostart: false,
+    files: [
+      ("damp", "hours,rh\n0,70\n48,70\n"),
+      ("spike", "hours,rh\n0,50\n30,50\n30.01,100\n30.02,50\n48,50\n"),
+      ("straight", "rh,water\n0,0\n100,0.4\n"),
+      ("narrow", "rh,water\n40,0.16\n55,0.22\n"),
+      ("falling", "rh,water\n0,0.1\n30,0.05\n60,0.3\n90,0.2\n"),
+    ],
+    scene,
+  )
+}
+
+fn line_with(word: Str, options: Str) -> Text {
+  result = casehum(options)
+  expect result.exit_code == 0 and result.stderr == ""
+  result.stdout.lines().first_where(line => line.contains(word)) else panic("no such line")
+}
+
+fn verdict(options: Str) -> Text { line_with("safe range", options) }
+
+fn failure(exit_code: u8, message: Str) -> CommandResult {
+  CommandResult { exit_code, stderr: "casehum: {message}\n" }
+}
+
+// With no gel, the case is half way to the room after 24 ln 2 = 16.636 hours.
+test "gel delays the first excursion, and enough of it prevents one" with scenarios {
+  with_files(() => {
+    range = "the safe range of 40 to 60 % RH"
+    expect verdict("--air-rh 50")
+      == "The case first goes above {range} at hour 16.636, after 0.7 days."
+    expect verdict("--air-rh 50 --gel 25")
+      == "The case first goes above {range} at hour 33.272, after 1.4 days."
+    expect verdict("--air-rh 50 --gel 100") == "The case stays within {range}."
+    expect verdict("") == "The case starts above {range}."
+  })
+}
+
+test "the summary accounts for the water" with scenarios {
+  with_files(() => {
+    expect line_with("Water", "--air-rh 50 --gel 50")
+      == "Water     leaked in 2.919 g, air gained 0.9732 g, gel gained 1.946 g"
+  })
+}
+
+test "the air and the gel start alike unless both are given" with scenarios {
+  with_files(() => {
+    sealed = "--leak 0 --gel 25"
+    expect line_with("Humidity", sealed) == "Humidity  70.00 to 70.00 % RH"
+    expect line_with("Humidity", "{sealed} --air-rh 45") == "Humidity  45.00 to 45.00 % RH"
+    expect line_with("Humidity", "{sealed} --gel-rh 45") == "Humidity  45.00 to 45.00 % RH"
+    expect line_with("Humidity", "{sealed} --air-rh 50 --gel-rh 10")
+      == "Humidity  30.00 to 50.00 % RH"
+    expect verdict("{sealed} --air-rh 50 --gel-rh 10").starts_with("The case first goes below")
+  })
+}
+
+test "a brief spike takes a leaky case out of its range" with scenarios {
+  with_files(() => {
+    expect verdict("--room spike --leak 2400").contains("at hour 30.007")
+  })
+}
+
+test "a decreasing isotherm is refused, even with no gel" with scenarios {
+  with_files(() => {
+    expect casehum("--isotherm falling") == failure(
+      1,
+      "falling: rows 2 and 3: the isotherm decreases, from 0.1 g/g at 0 % RH to 0.05 g/g at 30 % RH"
+        + "\ncasehum: falling: rows 4 and 5: "
+        + "the isotherm decreases, from 0.3 g/g at 60 % RH to 0.2 g/g at 90 % RH",
+    )
+  })
+}
+
+test "a run that doesn't conserve water prints no results" with scenarios {
+  with_files(() => {
+    result = casehum("--air-rh 50 --gel 1e20")
+    expect result.exit_code == 3 and result.stdout == ""
+    expect result.stderr.starts_with("casehum: run rejected: water isn't conserved: by hour ")
+  })
+}
+
+test "the other rejections say why" with scenarios {
+  with_files(() => {
+    rows = "the isotherm's rows, which cover 40 to 55 % RH"
+    expect casehum("--isotherm narrow --gel 25")
+      == failure(3, "run rejected: the gel starts at a humidity outside {rows}")
+    expect casehum("--isotherm narrow --gel 25 --air-rh 50")
+      == failure(3, "run rejected: at hour 13.809 the case is above {rows}")
+    expect casehum("--volume 1e-200 --saturation 1e-200") == failure(
+      3,
+      "run rejected: no accurate step can be taken at hour 0.000: "
+        + "the inputs are too large or too small to compute with",
+    )
+  })
+}
+
+test "a missing or wrong file is named" with scenarios {
+  with_files(() => {
+    expect casehum("--room lost") == failure(2, "lost: no such file or folder")
+    expect casehum("--room straight")
+      == failure(1, "straight: the first row must have the headings hours and rh")
+  })
+}
+
+test "a number that's out of range is refused" with scenarios {
+  (option, value) = each(
+    ("--volume", "0"),
+    ("--saturation", "-1"),
+    ("--leak", "nan"),
+    ("--gel", "-5"),
+    ("--exchange", "inf"),
+    ("--air-rh", "101"),
+    ("--gel-rh", "-1"),
+    ("--safe-low", "60"),
+  )
+  with_files(() => {
+    result = casehum("{option} {value}")
+    expect result.exit_code == 2 and result.stdout == "" and result.stderr.contains(option)
+  })
+}

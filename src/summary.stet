@@ -1,0 +1,56 @@
+// Puts a run's conclusions, or the reason that it has none, into words.
+import ./curve { Range }
+import ./excursion { Excursion }
+import ./model { Case }
+import ./simulation { Rejection, Run }
+
+pub fn of_run(run: Run, safe: Range) -> Text {
+  history = run.humidity
+  seen = history.range(history.first().x, history.last().x)
+  water = run.balance
+  """
+    {verdict(run, safe)}
+    Humidity  {seen.low.to_fixed(2)} to {seen.high.to_fixed(2)} % RH
+    Water     leaked in {grams(water.leaked)}, air gained {grams(water.air_gain)}, gel gained {grams(water.gel_gain)}
+    Balance   off by {grams(water.miss())}, within the tolerance of {grams(water.tolerance)}
+    Steps     {history.points.size - 1} taken, {run.retries} retried
+
+    """
+}
+
+fn verdict(run: Run, safe: Range) -> Text {
+  range = "the safe range of {safe.low} to {safe.high} % RH"
+  found = excursion.first(run.humidity, safe) else return "The case stays within {range}."
+  if found.is_from_start { return "The case starts {found.side} {range}." }
+
+  days = (found.hours - run.humidity.first().x) / 24.0
+  "The case first goes {found.side} {range} at {hour(found.hours)}, after {days.to_fixed(1)} days."
+}
+
+pub fn of_rejection(rejection: Rejection, case: Case) -> Text {
+  coverage = case.isotherm.coverage()
+  rows = "the isotherm's rows, which cover {coverage.low} to {coverage.high} % RH"
+  match rejection {
+    :unbalanced(hours, water) => "water isn't conserved: by {hour(hours)}, "
+      + "{grams(water.leaked)} leaked in and the air and gel gained "
+      + "{grams(water.air_gain + water.gel_gain)}, which is off by {grams(water.miss())} "
+      + "against a tolerance of {grams(water.tolerance)}"
+    :unsolvable(hours) => "no accurate step can be taken at {hour(hours)}: "
+      + "the inputs are too large or too small to compute with"
+    :gel_off_isotherm => "the gel starts at a humidity outside {rows}"
+    :air_off_isotherm(found) => "at {hour(found.hours)} the case is {found.side} {rows}"
+  }
+}
+
+fn hour(hours: F64) -> Text { "hour {hours.to_fixed(3)}" }
+
+// Four significant digits, since cases run from a specimen jar to a room.
+fn grams(amount: F64) -> Text {
+  (digits, exponent) = amount.decimal_digits() else return "{amount} g"
+  extra = max("{digits.abs()}".size - 4, 0)
+  rounded = digits.mul_div(1, 10.pow(extra), :half_even) else panic("dividing can't overflow")
+  "{F64.from_decimal(rounded, exponent + extra)} g"
+}
+
+expect [0.0, 12.0, -1.23456, 99999.0].map(grams) == ["0 g", "12 g", "-1.235 g", "100000 g"]
+expect [1.23449e-12, F64.infinity()].map(grams) == ["1.234e-12 g", "Infinity g"]
