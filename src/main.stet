@@ -8,6 +8,7 @@ import ./room
 import ./rows { Refusal }
 import ./simulation { Start }
 import ./summary
+import ./timeline { Interval }
 
 type Rh = F64 where 0.0 <= it <= 100.0, "must be from 0 to 100"
 
@@ -24,6 +25,8 @@ data Options {
   safe_high: Rh,  // the highest safe humidity
   air_rh: Rh?,  // the air's humidity at the start (default: --gel-rh, or the room's first)
   gel_rh: Rh?,  // the humidity that the gel is conditioned to (default: the air's)
+  every: Interval?,  // hours between the table's rows (default: enough for about a screenful)
+  csv: Bool,  // print the table as CSV, and the summary on standard error
 } where safe_low < safe_high, "--safe-low must be below --safe-high"
 
 Options is cli.Cli {
@@ -67,7 +70,17 @@ fn run(options: Options) {
   }
 
   safe = Range { low: options.safe_low, high: options.safe_high }
-  io.with_stdout(add => add(summary.of_run(result, safe)))
+  conclusions = summary.of_run(result, safe)
+  every = options.every else timeline.default_interval(history)
+  if options.csv {
+    io.with_stdout(add => timeline.write(result.humidity, history, every, :csv, add))
+    io.print_error(conclusions)
+  } else {
+    io.with_stdout(add => {
+      timeline.write(result.humidity, history, every, :aligned, add)
+      add("\n{conclusions}\n")
+    })
+  }
 }
 
 fn complain(message: Str) { Log.line("casehum: {system.unquoted_line(message)}") }

@@ -141,9 +141,37 @@ test "a number that's out of range is refused" with scenarios {
     ("--air-rh", "101"),
     ("--gel-rh", "-1"),
     ("--safe-low", "60"),
+    ("--every", "0"),
   )
   with_files(() => {
     result = casehum("{option} {value}")
     expect result.exit_code == 2 and result.stdout == "" and result.stderr.contains(option)
+  })
+}
+
+// With no gel, the case is at 70 - 20 exp(-hours / 24).
+test "the table comes first, and then the summary" with scenarios {
+  with_files(() => {
+    expect casehum("--air-rh 50 --every 24").stdout.starts_with(
+      "    hours   case_rh  case_low case_high   room_rh  room_low room_high\n"
+        + "    0.000     50.00     50.00     50.00     70.00     70.00     70.00\n"
+        + "   24.000     62.64     50.00     62.64     70.00     70.00     70.00\n"
+        + "   48.000     67.29     62.64     67.29     70.00     70.00     70.00\n"
+        + "\nThe case first goes above"
+    )
+  })
+}
+
+test "with --csv, standard output has only the table" with scenarios {
+  with_files(() => {
+    result = casehum("--air-rh 50 --every 100 --csv")
+    expect result.stdout
+      == "hours,case_rh,case_low,case_high,room_rh,room_low,room_high\n"
+        + "0.000,50.00,50.00,50.00,70.00,70.00,70.00\n"
+        + "48.000,67.29,50.00,67.29,70.00,70.00,70.00\n"
+
+    // Neither the layout nor the spacing changes the summary.
+    expect result.stderr.starts_with("The case first goes above")
+    expect casehum("--air-rh 50 --every 0.5").stdout.ends_with(result.stderr)
   })
 }

@@ -14,7 +14,6 @@ pub fn of_run(run: Run, safe: Range) -> Text {
     Water     leaked in {grams(water.leaked)}, air gained {grams(water.air_gain)}, gel gained {grams(water.gel_gain)}
     Balance   off by {grams(water.miss())}, within the tolerance of {grams(water.tolerance)}
     Steps     {history.points.size - 1} taken, {run.retries} retried
-
     """
 }
 

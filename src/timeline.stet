@@ -1,0 +1,54 @@
+// The table of humidity over time. It's read off a finished run, so its spacing can't change the
+// results. Each row has the extremes since the row before, so no spike is lost between rows.
+import ./curve { Curve }
+
+// Times are printed to a thousandth of an hour.
+pub type Interval = F64 where it >= 0.001, "must be 0.001 or more"
+
+pub type Layout = aligned | csv
+
+const headings = ["hours", "case_rh", "case_low", "case_high", "room_rh", "room_low", "room_high"]
+
+// Picks a round interval that keeps the table to about a screenful.
+pub fn default_interval(room: Curve) -> Interval {
+  shortest = (room.last().x - room.first().x) / 50.0
+  for hours in [0.001, 0.01, 0.1, 0.25, 1.0, 6.0, 24.0, 168.0, 720.0, 8760.0] {
+    if hours >= shortest { return hours }
+  }
+
+  shortest
+}
+
+// The first row is at the room's first reading, and the last is at its last.
+pub fn write<E>(case: Curve, room: Curve, every: Interval, layout: Layout, add: fn([u8]) fails E) {
+  (start, end) = (room.first().x, room.last().x)
+  add(line(headings.map(heading => "{heading}"), layout))
+  add(line(cells(case, room, start, start), layout))
+
+  var previous = start, count = 0
+  while previous < end {
+    count += 1
+    due = start + F64(count) * every
+
+    // A row that would print with the same time as the last row is merged into it.
+    hours = if end - due < 0.0005 { end } else { due }
+    add(line(cells(case, room, previous, hours), layout))
+    previous = hours
+  }
+}
+
+fn cells(case: Curve, room: Curve, previous: F64, hours: F64) -> List<Text> {
+  [hours.to_fixed(3)] + humidities(case, previous, hours) + humidities(room, previous, hours)
+}
+
+fn humidities(history: Curve, previous: F64, hours: F64) -> List<Text> {
+  range = history.range(previous, hours)
+  [history.at(hours), range.low, range.high].map(rh => rh.to_fixed(2))
+}
+
+fn line(row: [Text], layout: Layout) -> Text {
+  match layout {
+    :aligned => row.map(cell => cell.pad_start(9)).join(" ") + "\n"
+    :csv => row.join(",") + "\n"
+  }
+}
