@@ -2,7 +2,10 @@
 import ./curve { Curve, Range }
 import ./rows { Refusal, Row }
 
-pub type Isotherm { pub readonly curve: Curve }
+pub type Isotherm {
+  pub readonly curve: Curve,
+  pub readonly least_slope: F64,  // g/g for each % RH, where the table is flattest
+}
   // Damper air never leaves the gel drier. That gives each implicit step exactly one solution.
   claim every i in 1..@curve.points.size { not @curve.points[i].y < @curve.points[i - 1].y }
 
@@ -20,7 +23,17 @@ pub fn Isotherm.from_rows(table: [Row]) -> Isotherm {
     fail Refusal { reasons: falls.map(i => describe_fall(table[i - 1], table[i])) }
   }
 
-  Isotherm { curve }
+  Isotherm { curve, least_slope: least_slope(curve) }
+}
+
+fn least_slope(curve: Curve) -> F64 {
+  var least = F64.infinity()
+  for i in 1..curve.points.size {
+    (left, right) = (curve.points[i - 1], curve.points[i])
+    least = min(least, (right.y - left.y) / (right.x - left.x))
+  }
+
+  least
 }
 
 // Returns the position of each row that holds less water than the one before it.

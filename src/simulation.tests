@@ -111,3 +111,22 @@ test "the isotherm doesn't matter if no gel takes part" {
   run = simulate(case, steady(90.0, 100.0), settled_at(10.0))
   expect_follows(run, hours => 90.0 - 80.0 * (-hours / 24.0).exp())
 }
+
+// Once the gel is full, the humidity moves 4001 times as fast, and so does any earlier error.
+test "a case follows the formula after its gel has filled up" {
+  case = Case {
+    ..plain_case(),
+    gel_grams: 1e5,
+    exchange_per_hour: 1e9,
+    isotherm: isotherm_of("0,0\n50,0.2\n100,0.2"),
+  }
+
+  slow = 24.0 * 4001.0
+  full = slow * 1.5.ln()
+  run = simulate(case, steady(90.0, 5e4), settled_at(30.0))
+  expect_follows(run, hours => if hours < full {
+    90.0 - 60.0 * (-hours / slow).exp()
+  } else {
+    90.0 - 40.0 * ((full - hours) / 24.0).exp()
+  })
+}

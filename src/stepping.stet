@@ -44,9 +44,11 @@ fn extrapolate(whole: F64, halves: F64) -> F64 { halves + (halves - whole) }
 // How far the middle of three evenly spaced values is from the line through the others.
 fn bend(start: F64, middle: F64, end: F64) -> F64 { (middle - mix(start, end, 0.5)).abs() }
 
-// Roughly how far the humidity would move if the air and the gel shared this much extra load.
+// The most that the humidity could move if the air and the gel shared this much extra load. The gel
+// carries an error with it, so what counts is the flattest part of the isotherm, not the current
+// one.
 fn load_as_rh(case: Case, load: F64) -> F64 {
-  gel_grams_per_rh = case.gel_grams * case.isotherm.curve.last().y / 100.0
+  gel_grams_per_rh = case.gel_grams * case.isotherm.least_slope
   case.gel_grams * load / (case.air_grams_per_rh() + gel_grams_per_rh)
 }
 
