@@ -5,6 +5,10 @@ import ./excursion { Excursion }
 import ./model { Case, State }
 import ./stepping
 
+// Real cases need a few thousand tries between two readings at most. When the inputs are so extreme
+// that rounding swamps the error estimate, steps stay tiny and would never get there.
+const max_tries_per_reading = 10_000_000
+
 // The humidity of the case's air when the run begins, and the one that the gel was conditioned to.
 pub data Start { air_rh: F64, gel_rh: F64 }
 
@@ -26,6 +30,8 @@ pub type Run {
 
 pub fn simulate(case: Case, room: Curve, start: Start) -> Run {
   require room.points.size >= 2
+
+  claim terminates
 
   // A step ends on every reading, so none passes over one, and the run ends on the last.
   claim if succeeds {
@@ -85,12 +91,15 @@ fn Run.advance(edit self, case: Case, before: Point, next: Point) {
   claim if succeeds { @hours() == next.x and @balance.holds() }
   claim every point in old @humidity.points { @has_stop_at(point.x) }
 
-  while @hours() < next.x {
-    invariant @hours() < next.x or (@hours() == next.x and @balance.holds())
+  for _ in 0..max_tries_per_reading {
+    invariant @hours() < next.x
     invariant every point in old @humidity.points { @has_stop_at(point.x) }
 
     @try_step(case, before, next)
+    if @hours() == next.x { return }
   }
+
+  fail Rejection.unsolvable(@hours())
 }
 
 // Tries one step toward the next reading, and takes it if it's accurate.

@@ -130,3 +130,20 @@ test "a case follows the formula after its gel has filled up" {
     90.0 - 40.0 * ((full - hours) / 24.0).exp()
   })
 }
+
+test "a run is rejected when rounding keeps its steps tiny" {
+  set_time_limit(120s)
+  case = Case {
+    volume: 0.0027494543057977887,
+    saturation: 1.6358769727985583e-12,
+    leak_per_day: 4.424221603764292e192,
+    gel_grams: 0.20064398489456192,
+    exchange_per_hour: 3.837526425646679e53,
+    isotherm: isotherm_of("0,0\n19,0\n33.668,0.04359127344197784\n56.379,0.10461945204489372"),
+  }
+
+  start = Start { air_rh: 14.177954480234245, gel_rh: 50.38648274399789 }
+  expect simulate(case, curve_of([(0.0, 50.0), (85.49701142475939, 0.0)]), start) fails :unsolvable(
+    _
+  )
+}
