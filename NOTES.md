@@ -16,3 +16,11 @@
 4. The humidity that I'm shown is the model's, to 0.01 % RH, however fast or slow the gel is.
 5. I'm never told that the case stayed safe when it didn't, and the time I'm given is the first.
 6. No result rests on a guess about the gel beyond my isotherm's rows.
+
+## Other rules
+- A case that starts outside the safe range is reported as such, even if it comes inside later.
+- Rows out of order are refused and named, not sorted. A file's faults are reported in turn: all its
+  bad cells, then all its rows out of order, then all its decreases.
+- The room may go beyond the isotherm's rows, as long as the case doesn't.
+- A run is rejected if it tries ten million steps between two readings of the room.
+- `--every` is at least 0.001 hours, since that's how finely times are printed.
