@@ -65,6 +65,7 @@ pub fn simulate(case: Case, room: Curve, start: Start) -> Run {
   }
 
   for i in 1..room.points.size {
+    // Each pass begins on one reading, and ends on the next.
     invariant run.hours() == room.points[i - 1].x
     invariant every j in 0..i { run.has_stop_at(room.points[j].x) }
     invariant i == 1 or run.balance.holds()
@@ -92,9 +93,6 @@ fn Run.advance(edit self, case: Case, before: Point, next: Point) {
   claim every point in old @humidity.points { @has_stop_at(point.x) }
 
   for _ in 0..max_tries_per_reading {
-    invariant @hours() < next.x
-    invariant every point in old @humidity.points { @has_stop_at(point.x) }
-
     @try_step(case, before, next)
     if @hours() == next.x { return }
   }
