@@ -41,6 +41,18 @@ pub fn Curve.range(self, from: F64, to: F64) -> Range {
   range
 }
 
+// Returns how far the curve strays from the straight line between its values at two x's.
+pub fn Curve.bend(self, from: F64, to: F64) -> F64 {
+  var most = 0.0
+  for point in @points[@points.partition_point(each => each.x <= from)..] {
+    if point.x >= to { break }
+    line = y_between(Point { x: from, y: @at(from) }, Point { x: to, y: @at(to) }, point.x)
+    most = max(most, (point.y - line).abs())
+  }
+
+  most
+}
+
 // Returns the height at x of the line through two points.
 pub fn y_between(left: Point, right: Point, x: F64) -> F64 {
   mix(left.y, right.y, (x - left.x) / (right.x - left.x))

@@ -15,3 +15,11 @@ test "a range takes in both ends and the peaks between them" {
   expect zigzag().range(1.0, 7.0) == Range { low: 0.0, high: 30.0 }
   expect zigzag().range(2.0, 2.0) == Range { low: 30.0, high: 30.0 }
 }
+
+test "a bend is the furthest that any point is from the line between the ends" {
+  expect zigzag().bend(0.0, 2.0) == 0.0
+  expect zigzag().bend(1.0, 3.0) == 20.0
+  expect zigzag().bend(2.0, 6.0) == 26.25
+  expect zigzag().bend(1.0, 5.0) == 15.0
+  expect zigzag().bend(2.0, 2.0) == 0.0
+}

@@ -33,6 +33,8 @@ pub fn Case.air_grams_per_rh(self) -> F64 { @saturated_grams() / 100.0 }
 
 pub fn Case.has_active_gel(self) -> Bool { @gel_grams > 0.0 and @exchange_per_hour > 0.0 }
 
+pub fn Case.air_changes(self, hours: F64) -> F64 { @leak_per_day / 24.0 * hours }
+
 // The fraction of the way to the isotherm that the gel goes in an implicit step.
 pub fn Case.gel_progress(self, hours: F64) -> F64 {
   exchanges = @exchange_per_hour * hours
@@ -44,7 +46,7 @@ pub fn Case.gel_progress(self, hours: F64) -> F64 {
 // The leak and the gel's uptake each come from their own rate law, and neither is worked out as
 // what's left over. Otherwise the water balance would pass whatever the solution was.
 pub fn Case.implicit_step(self, from: State, hours: F64, room_rh: F64) -> Outcome {
-  air_changes = @leak_per_day / 24.0 * hours
+  air_changes = @air_changes(hours)
   progress = @gel_progress(hours)
   equation = Equation {
     from,

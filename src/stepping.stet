@@ -17,15 +17,13 @@ pub fn try_step(case: Case, from: State, hours: F64, room_from: F64, room_to: F6
   (middle, end) = (first.state, second.state)
 
   // Implicit steps never sample their start, so the two can agree while both pass over a quick dip
-  // in the humidity, or a steep part of the isotherm. Either shows as a bend. Limiting the bend
-  // also makes it safe to draw straight lines between the ends of steps.
+  // in the humidity. That shows as a bend. Limiting the bend also makes it safe to draw straight
+  // lines between the ends of steps.
   air_error = max((end.rh - whole.state.rh).abs(), bend(from.rh, middle.rh, end.rh))
-  isotherm_bend = bend(
-    case.isotherm.water_at(from.rh),
-    case.isotherm.water_at(middle.rh),
-    case.isotherm.water_at(end.rh),
+  gel_error = max(
+    load_as_rh(case, case.gel_grams, (end.load - whole.state.load).abs()),
+    passed_rows_error(case, hours, from.rh, end.rh),
   )
-  load_error = max((end.load - whole.state.load).abs(), isotherm_bend * case.gel_progress(hours))
 
   Trial {
     outcome: Outcome {
@@ -35,7 +33,7 @@ pub fn try_step(case: Case, from: State, hours: F64, room_from: F64, room_to: F6
       },
       leaked: extrapolate(whole.leaked, first.leaked + second.leaked),
     },
-    error: max(air_error, load_as_rh(case, load_error)),
+    error: max(air_error, gel_error),
   }
 }
 
@@ -44,12 +42,26 @@ fn extrapolate(whole: F64, halves: F64) -> F64 { halves + (halves - whole) }
 // How far the middle of three evenly spaced values is from the line through the others.
 fn bend(start: F64, middle: F64, end: F64) -> F64 { (middle - mix(start, end, 0.5)).abs() }
 
-// The most that the humidity could move if the air and the gel shared this much extra load. The gel
+// The error that could come from the isotherm's rows between a step's ends, which it never samples.
+fn passed_rows_error(case: Case, hours: F64, from_rh: F64, to_rh: F64) -> F64 {
+  (low, high) = (min(from_rh, to_rh), max(from_rh, to_rh))
+
+  // The air meets only as much of the gel as has had time to respond. The rest can't soften the
+  // error until later.
+  responding = case.gel_grams * case.gel_progress(hours)
+  error = load_as_rh(case, responding, case.isotherm.curve.bend(low, high))
+
+  // The gel's water comes from the air or through the leak, so it can't be far wrong if the air
+  // hardly moved. Without this limit, air that's resting on a very steep part of the isotherm could
+  // need shorter steps than the clock can count.
+  min(error, (high - low) * (1.0 + case.air_changes(hours)))
+}
+
+// The most that the humidity could move if the air and this much gel shared an extra load. The gel
 // carries an error with it, so what counts is the flattest part of the isotherm, not the current
 // one.
-fn load_as_rh(case: Case, load: F64) -> F64 {
-  gel_grams_per_rh = case.gel_grams * case.isotherm.least_slope
-  case.gel_grams * load / (case.air_grams_per_rh() + gel_grams_per_rh)
+fn load_as_rh(case: Case, gel_grams: F64, load: F64) -> F64 {
+  gel_grams * load / (case.air_grams_per_rh() + gel_grams * case.isotherm.least_slope)
 }
 
 pub fn Trial.is_accurate(self) -> Bool { @error <= tolerance }
