@@ -1,7 +1,10 @@
 // Compares the simulation with the exact solution, on cases that the explicit model can't reach.
+import math { tau }
+import random
 import ./curve { Curve }
 import ./exact
-import ./helpers { Shape, curve_of, isotherm_of, plain_case }
+import ./helpers { Rh, Shape, curve_of, isotherm_of, plain_case }
+import ./isotherm { Isotherm }
 import ./model { Case }
 import ./simulation { Start, simulate }
 
@@ -53,4 +56,95 @@ test "fast gel that rests on a cliff isn't rejected" {
 
   room = curve_of([(0.0, first), (8760.0, last)])
   expect_exact(case, room, Start { air_rh: first, gel_rh: first })
+}
+
+// The gel takes the air down to 44 % RH at once, and the leak brings it back to the cliff.
+test "the first step doesn't pass over a dip that ends where it began" {
+  case = Case {
+    ..plain_case(),
+    leak_per_day: 48.0,
+    gel_grams: 10.0,
+    exchange_per_hour: 1e8,
+    isotherm: isotherm_of(Shape.cliff.lines),
+  }
+
+  room = curve_of([(0.0, 90.0), (1000.0, 90.0)])
+  expect_exact(case, room, Start { air_rh: 50.0, gel_rh: 14.0 })
+}
+
+// Returns a number from one power of ten to another, and is as likely to choose each decade.
+fn spread(edit rng: random.Rng, lowest: F64, highest: F64) -> F64 {
+  10.0.pow(lowest + (highest - lowest) * rng.float())
+}
+
+// A straight line, with level stretches, cliffs and notches along it.
+fn rough_isotherm(edit rng: random.Rng) -> Isotherm {
+  slope = if rng.chance(0.3) { 0.0 } else { spread(edit rng, -4.0, -2.0) }
+  var lines = "0,0\n", rh = 20.0 * rng.float() + 1.0, raised = 0.0
+  while rh < 89.0 {
+    width = spread(edit rng, -5.0, 1.0)
+    lines.add("{rh},{raised + slope * rh}\n")
+    if rng.chance(0.5) {
+      raised += 0.05 * rng.float()
+    } else {
+      lines.add("{rh + width / 10.0},{raised + slope * (rh + width * rng.float())}\n")
+    }
+
+    lines.add("{rh + width},{raised + slope * (rh + width)}\n")
+    rh += width + 1.0 + 30.0 * rng.float()
+  }
+
+  isotherm_of("{lines}100,{raised + slope * 100.0}")
+}
+
+fn drawn_case(edit rng: random.Rng, isotherm: Isotherm) -> Case {
+  Case {
+    volume: spread(edit rng, -1.0, 1.0),
+    saturation: 17.3,
+    leak_per_day: spread(edit rng, -2.0, 3.0),
+    gel_grams: spread(edit rng, 0.0, 5.0),
+    exchange_per_hour: spread(edit rng, -5.0, 10.0),
+    isotherm,
+  }
+}
+
+// The gaps between readings go from a second to a year.
+test "any speed of gel follows the exact solution" (shape: Shape?, air: Rh, gel: Rh, seed: u64) {
+  var rng = random.new(seed)
+  isotherm = if shape is some(usual) { isotherm_of(usual.lines) } else { rough_isotherm(edit rng) }
+  var pairs = List<(F64, F64)>(), hours = 0.0
+  for _ in 0..rng.between(2, 12) {
+    pairs.push((hours, 100.0 * rng.float()))
+    hours += spread(edit rng, -3.6, 4.0)
+  }
+
+  start = Start { air_rh: F64(air), gel_rh: F64(gel) }
+  expect_exact(drawn_case(edit rng, isotherm), curve_of(pairs), start)
+}
+
+// A room that follows the seasons and the time of day, with a noisy logger and the odd spike.
+fn logged_room(years: Int, gap_hours: Int) -> Curve {
+  var rng = random.new(1), pairs = List<(F64, F64)>()
+  for reading in 0..=years * 8760 / gap_hours {
+    hours = F64(reading * gap_hours)
+    usual = 50.0 + 20.0 * (tau * hours / 8760.0).sin() + 5.0 * (tau * hours / 24.0).sin()
+    pairs.push((hours, if rng.chance(0.002) { 100.0 } else { usual + rng.float() }))
+  }
+
+  curve_of(pairs)
+}
+
+test "errors don't add up over years of readings" {
+  set_time_limit(120s)
+  (years, gap_hours) = each((1, 1), (10, 31))
+  (shape, leak_per_day, gel_grams, exchange_per_hour) = each(
+    (Shape.silica, 1.0, 500.0, 0.2),
+    (Shape.silica, 0.1, 1e4, 1e-4),
+    (Shape.stairs, 5.0, 1000.0, 1e3),
+    (Shape.cliff, 5.0, 1000.0, 1e9),
+  )
+
+  isotherm = isotherm_of(shape.lines)
+  case = Case { ..plain_case(), leak_per_day, gel_grams, exchange_per_hour, isotherm }
+  expect_exact(case, logged_room(years, gap_hours), Start { air_rh: 45.0, gel_rh: 45.0 })
 }

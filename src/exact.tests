@@ -104,13 +104,14 @@ fn time_of(limit: F64, has_happened: fn(F64) -> Bool) -> F64 {
   after
 }
 
-// Moves on by `limit` hours, or until the air crosses a row, and returns how many hours that was.
+// Moves on by `limit` hours, or until the air turns around or crosses a row, and returns how many
+// hours that was.
 fn Solution.advance(edit self, limit: F64, room_rh: F64, ramp: F64) -> F64 {
-  // The air may cross a row, turn around, and be back by the limit.
-  speed = @move(0.0, room_rh, ramp).speed
-  turn = time_of(limit, time => @move(time, room_rh, ramp).speed * speed < 0.0)
-  latest = if @segment_after(@move(turn, room_rh, ramp)) == @at { limit } else { turn }
-  hours = time_of(latest, time => @segment_after(@move(time, room_rh, ramp)) != @at)
+  // On a cliff, rounding swamps the speed at the very start of a move.
+  soon = limit / 1024.0
+  speed = @move(soon, room_rh, ramp).speed
+  turn = time_of(limit, time => time > soon and @move(time, room_rh, ramp).speed * speed < 0.0)
+  hours = time_of(turn, time => @segment_after(@move(time, room_rh, ramp)) != @at)
 
   move = @move(hours, room_rh, ramp)
   next = @segment_after(move)
@@ -127,9 +128,9 @@ fn Solution.advance(edit self, limit: F64, room_rh: F64, ramp: F64) -> F64 {
   hours
 }
 
-// Calls `visit` with the hour and the case's % RH, at many times that include each reading. They're
-// closest together after a reading or a row, to follow whatever that sets off. The case has to stay
-// within its isotherm's rows.
+// Calls `visit` with the hour and the case's % RH, at many times that include each reading and each
+// peak. They're closest together after a reading or a row, to follow whatever that sets off. The
+// case has to stay within its isotherm's rows.
 pub fn follow(case: Case, room: Curve, start: Start, visit: fn(F64, F64)) {
   var solution = Solution(case, start)
   for i in 1..room.points.size {

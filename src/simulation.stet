@@ -61,7 +61,7 @@ pub fn simulate(case: Case, room: Curve, start: Start) -> Run {
     retries: 0,
     start: state,
     state,
-    step_hours: F64.infinity(),
+    step_hours: stepping.first_hours(case, state, room.first()),
   }
 
   for i in 1..room.points.size {

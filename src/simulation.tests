@@ -134,6 +134,19 @@ test "a case follows the formula after its gel has filled up" {
 test "a run is rejected when rounding keeps its steps tiny" {
   set_time_limit(120s)
   case = Case {
+    ..plain_case(),
+    leak_per_day: 1e108,
+    gel_grams: 1e14,
+    exchange_per_hour: 1e19,
+    isotherm: isotherm_of("0,0\n19,0\n33.668,0.04359127344197784\n56.379,0.10461945204489372"),
+  }
+
+  room = curve_of([(0.0, 50.0), (100.0, 0.0)])
+  expect simulate(case, room, Start { air_rh: 33.0, gel_rh: 27.0 }) fails :unsolvable(_)
+}
+
+test "a run that once never finished is rejected" {
+  case = Case {
     volume: 0.0027494543057977887,
     saturation: 1.6358769727985583e-12,
     leak_per_day: 4.424221603764292e192,
@@ -143,7 +156,6 @@ test "a run is rejected when rounding keeps its steps tiny" {
   }
 
   start = Start { air_rh: 14.177954480234245, gel_rh: 50.38648274399789 }
-  expect simulate(case, curve_of([(0.0, 50.0), (85.49701142475939, 0.0)]), start) fails :unsolvable(
-    _
-  )
+  room = curve_of([(0.0, 50.0), (85.49701142475939, 0.0)])
+  expect simulate(case, room, start) fails :unbalanced(_, _)
 }

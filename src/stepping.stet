@@ -1,11 +1,21 @@
 // Tries a step, estimates its error, and chooses the length of the next.
-import ./curve { mix }
+import ./curve { Point, mix }
 import ./model { Case, Outcome, State }
 
 // The most error that one step may have, in % RH.
 pub const tolerance = 1e-4
 
 pub data Trial { outcome: Outcome, error: F64 }
+
+// The length of a run's first try, in which the air hardly has time to move. Fast gel that isn't in
+// equilibrium can pull the air away and let it come back long before the middle of a longer step.
+pub fn first_hours(case: Case, state: State, room: Point) -> F64 {
+  leak = case.air_changes(1.0) * (room.y - state.rh).abs()
+  uptake = case.exchange_per_hour * (case.isotherm.water_at(state.rh) - state.load).abs()
+  rh_per_hour = leak + case.gel_grams * uptake / case.air_grams_per_rh()
+  clock_tick = room.x.nextafter(F64.infinity()) - room.x
+  max(tolerance / rh_per_hour, clock_tick)
+}
 
 // Takes the step whole and in two halves, while the room goes steadily from one humidity to
 // another. Extrapolating from the two is second order, and still damps a gel of any speed. It's a
