@@ -46,6 +46,11 @@ pub fn Case.gel_progress(self, hours: F64) -> F64 {
 // The leak and the gel's uptake each come from their own rate law, and neither is worked out as
 // what's left over. Otherwise the water balance would pass whatever the solution was.
 pub fn Case.implicit_step(self, from: State, hours: F64, room_rh: F64) -> Outcome {
+  claim identical(
+    result.leaked,
+    @volume * @saturation / 100.0 * (@leak_per_day / 24.0 * hours) * (room_rh - result.state.rh),
+  )
+
   air_changes = @air_changes(hours)
   progress = @gel_progress(hours)
   equation = Equation {

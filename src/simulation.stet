@@ -1,5 +1,5 @@
 // Runs a case through the room's whole history.
-import ./balance { Balance }
+import ./balance { Balance, is_conserved }
 import ./curve { Curve, Point, y_between }
 import ./excursion { Excursion }
 import ./model { Case, State }
@@ -19,14 +19,29 @@ pub type Rejection =
   | gel_off_isotherm
   | air_off_isotherm(Excursion)
 
+// Where a run had got to at its start, or at the end of a step. `leaked` is the total so far.
+data Stop { hours: F64, state: State, leaked: F64 }
+
 pub type Run {
   pub readonly humidity: Curve,  // The case's % RH at the start, and at the end of each step.
   pub readonly balance: Balance,
   pub readonly retries: Int,  // How many steps were tried, and found too long.
   start: State,
   state: State,
-  step_hours: F64,  // The length to try next.
+  step_hours: F64,               // The length to try next.
+  stops: ProofOnly<List<Stop>>,  // What's behind each point of `humidity`, for claims to read.
 }
+  claim @stops.size == @humidity.points.size
+  claim every i, stop in @stops {
+    identical(@humidity.points[i], Point { x: stop.hours, y: stop.state.rh })
+  }
+
+  claim identical(@stops[0].state, @start)
+  claim identical(@stops[@stops.size - 1], Stop {
+    hours: @humidity.last().x,
+    state: @state,
+    leaked: @balance.leaked,
+  })
 
 pub fn simulate(case: Case, room: Curve, start: Start) -> Run {
   require room.points.size >= 2
@@ -39,7 +54,15 @@ pub fn simulate(case: Case, room: Curve, start: Start) -> Run {
   }
 
   claim if succeeds { result.hours() == room.last().x }
-  claim if succeeds { result.balance.holds() }
+
+  // The run begins as the user asked, and water is conserved from there to the end of every step.
+  claim if succeeds {
+    first = State { rh: start.air_rh, load: case.isotherm.water_at(start.gel_rh) }
+    identical(result.stops[0], Stop { hours: room.first().x, state: first, leaked: 0.0 })
+  }
+
+  claim if succeeds { result.conserves_water(case) }
+  claim if succeeds { result.reports_its_balance(case) and result.balance.holds() }
 
   // No result depends on what the gel does beyond the isotherm's rows.
   claim if succeeds and case.gel_grams > 0.0 and case.exchange_per_hour > 0.0 {
@@ -62,6 +85,7 @@ pub fn simulate(case: Case, room: Curve, start: Start) -> Run {
     start: state,
     state,
     step_hours: stepping.first_hours(case, state, room.first()),
+    stops: proof_only([Stop { hours: room.first().x, state, leaked: 0.0 }]),
   }
 
   for i in 1..room.points.size {
@@ -69,6 +93,8 @@ pub fn simulate(case: Case, room: Curve, start: Start) -> Run {
     invariant run.hours() == room.points[i - 1].x
     invariant every j in 0..i { run.has_stop_at(room.points[j].x) }
     invariant i == 1 or run.balance.holds()
+    invariant identical(run.stops[0], Stop { hours: room.first().x, state, leaked: 0.0 })
+    invariant run.conserves_water(case) and run.reports_its_balance(case)
 
     run.advance(case, room.points[i - 1], room.points[i])
   }
@@ -84,6 +110,18 @@ spec fn Run.has_stop_at(self, hours: F64) -> Bool {
   any point in @humidity.points { point.x == hours }
 }
 
+spec fn Run.conserves_water(self, case: Case) -> Bool {
+  every i in 1..@stops.size {
+    is_conserved(case, @stops[0].state, @stops[i].state, @stops[i].leaked)
+  }
+}
+
+// The balance that's printed goes from the first stop to the last.
+spec fn Run.reports_its_balance(self, case: Case) -> Bool {
+  last = @stops[@stops.size - 1]
+  identical(@balance, Balance(case, @stops[0].state, last.state, last.leaked))
+}
+
 fn Run.hours(self) -> F64 { @humidity.last().x }
 
 // Steps from one reading of the room to the next.
@@ -91,6 +129,9 @@ fn Run.advance(edit self, case: Case, before: Point, next: Point) {
   require @hours() < next.x
   claim if succeeds { @hours() == next.x and @balance.holds() }
   claim every point in old @humidity.points { @has_stop_at(point.x) }
+  claim (old @stops).is_prefix_of(@stops)
+  claim if (old self).conserves_water(case) { @conserves_water(case) }
+  claim if succeeds { @reports_its_balance(case) }
 
   for _ in 0..max_tries_per_reading {
     @try_step(case, before, next)
@@ -125,4 +166,5 @@ fn Run.try_step(edit self, case: Case, before: Point, next: Point) {
   @balance = balance
   @state = trial.outcome.state
   @humidity.push(Point { x: end, y: @state.rh })
+  @stops = proof_only(@stops + [Stop { hours: end, state: @state, leaked: balance.leaked }])
 }
