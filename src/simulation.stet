@@ -20,7 +20,7 @@ pub type Rejection =
   | air_off_isotherm(Excursion)
 
 // Where a run had got to at its start, or at the end of a step. `leaked` is the total so far.
-data Stop { hours: F64, state: State, leaked: F64 }
+data Stop { hours: F64, room_rh: F64, state: State, leaked: F64 }
 
 pub type Run {
   pub readonly humidity: Curve,  // The case's % RH at the start, and at the end of each step.
@@ -28,6 +28,7 @@ pub type Run {
   pub readonly retries: Int,  // How many steps were tried, and found too long.
   start: State,
   state: State,
+  room_rh: F64,
   step_hours: F64,               // The length to try next.
   stops: ProofOnly<List<Stop>>,  // What's behind each point of `humidity`, for claims to read.
 }
@@ -39,6 +40,7 @@ pub type Run {
   claim identical(@stops[0].state, @start)
   claim identical(@stops[@stops.size - 1], Stop {
     hours: @humidity.last().x,
+    room_rh: @room_rh,
     state: @state,
     leaked: @balance.leaked,
   })
@@ -48,17 +50,27 @@ pub fn simulate(case: Case, room: Curve, start: Start) -> Run {
 
   claim terminates
 
-  // A step ends on every reading, so none passes over one, and the run ends on the last.
+  // A step ends on every reading, with its humidity, so none passes over one, and the run ends on
+  // the last.
   claim if succeeds {
-    every reading in room.points { result.has_stop_at(reading.x) }
+    every reading in room.points { result.has_stop_on(reading) }
   }
 
   claim if succeeds { result.hours() == room.last().x }
 
+  // Each stop comes from the one before by an accurate step, which was given the room's humidity at
+  // both. That's the reading's own on a reading, and on the line between two readings elsewhere.
+  claim if succeeds { result.is_stepped(case) and result.follows(room) }
+
   // The run begins as the user asked, and water is conserved from there to the end of every step.
   claim if succeeds {
     first = State { rh: start.air_rh, load: case.isotherm.water_at(start.gel_rh) }
-    identical(result.stops[0], Stop { hours: room.first().x, state: first, leaked: 0.0 })
+    identical(result.stops[0], Stop {
+      hours: room.first().x,
+      room_rh: room.first().y,
+      state: first,
+      leaked: 0.0,
+    })
   }
 
   claim if succeeds { result.conserves_water(case) }
@@ -84,17 +96,27 @@ pub fn simulate(case: Case, room: Curve, start: Start) -> Run {
     retries: 0,
     start: state,
     state,
+    room_rh: room.first().y,
     step_hours: stepping.first_hours(case, state, room.first()),
-    stops: proof_only([Stop { hours: room.first().x, state, leaked: 0.0 }]),
+    stops: proof_only(
+      [Stop { hours: room.first().x, room_rh: room.first().y, state, leaked: 0.0 }]
+    ),
   }
 
   for i in 1..room.points.size {
     // Each pass begins on one reading, and ends on the next.
     invariant run.hours() == room.points[i - 1].x
-    invariant every j in 0..i { run.has_stop_at(room.points[j].x) }
+    invariant every j in 0..i { run.has_stop_on(room.points[j]) }
     invariant i == 1 or run.balance.holds()
-    invariant identical(run.stops[0], Stop { hours: room.first().x, state, leaked: 0.0 })
+    invariant identical(run.stops[0], Stop {
+      hours: room.first().x,
+      room_rh: room.first().y,
+      state,
+      leaked: 0.0,
+    })
+
     invariant run.conserves_water(case) and run.reports_its_balance(case)
+    invariant run.is_stepped(case) and run.follows(room)
 
     run.advance(case, room.points[i - 1], room.points[i])
   }
@@ -106,8 +128,35 @@ pub fn simulate(case: Case, room: Curve, start: Start) -> Run {
   run
 }
 
-spec fn Run.has_stop_at(self, hours: F64) -> Bool {
-  any point in @humidity.points { point.x == hours }
+spec fn Run.has_stop_on(self, reading: Point) -> Bool {
+  any stop in @stops {
+    stop.hours == reading.x and identical(stop.room_rh, reading.y)
+  }
+}
+
+spec fn Run.is_stepped(self, case: Case) -> Bool {
+  every i in 1..@stops.size { is_step(case, @stops[i - 1], @stops[i]) }
+}
+
+spec fn is_step(case: Case, from: Stop, to: Stop) -> Bool {
+  opaque
+
+  trial = stepping.try_step(case, from.state, to.hours - from.hours, from.room_rh, to.room_rh)
+  trial.error <= 0.0001
+    and identical(to.state, trial.outcome.state)
+    and identical(to.leaked, from.leaked + trial.outcome.leaked)
+}
+
+spec fn Run.follows(self, room: Curve) -> Bool {
+  every i in 1..@stops.size {
+    any j in 1..room.points.size { is_between(room.points[j - 1], room.points[j], @stops[i]) }
+  }
+}
+
+spec fn is_between(before: Point, next: Point, stop: Stop) -> Bool {
+  fraction = (stop.hours - before.x) / (next.x - before.x)
+  rh = if stop.hours == next.x { next.y } else { before.y + (next.y - before.y) * fraction }
+  before.x < stop.hours <= next.x and identical(stop.room_rh, rh)
 }
 
 spec fn Run.conserves_water(self, case: Case) -> Bool {
@@ -127,8 +176,11 @@ fn Run.hours(self) -> F64 { @humidity.last().x }
 // Steps from one reading of the room to the next.
 fn Run.advance(edit self, case: Case, before: Point, next: Point) {
   require @hours() < next.x
+  proved require before.x <= @hours()
   claim if succeeds { @hours() == next.x and @balance.holds() }
-  claim every point in old @humidity.points { @has_stop_at(point.x) }
+  claim if succeeds { identical(@room_rh, next.y) }
+  claim every i in (old @stops).size..@stops.size { is_between(before, next, @stops[i]) }
+  claim if (old self).is_stepped(case) { @is_stepped(case) }
   claim (old @stops).is_prefix_of(@stops)
   claim if (old self).conserves_water(case) { @conserves_water(case) }
   claim if succeeds { @reports_its_balance(case) }
@@ -143,13 +195,17 @@ fn Run.advance(edit self, case: Case, before: Point, next: Point) {
 
 // Tries one step toward the next reading, and takes it if it's accurate.
 fn Run.try_step(edit self, case: Case, before: Point, next: Point) {
+  claim if (old self).is_stepped(case) { @is_stepped(case) }
+
   now = @hours()
   end = min(now + @step_hours, next.x)
   if not now < end { fail Rejection.unsolvable(now) }
 
   hours = end - now
-  (room_from, room_to) = (y_between(before, next, now), y_between(before, next, end))
-  trial = stepping.try_step(case, @state, hours, room_from, room_to)
+
+  // Rounding could make the line miss the reading that it ends on.
+  room_rh = if end == next.x { next.y } else { y_between(before, next, end) }
+  trial = stepping.try_step(case, @state, hours, @room_rh, room_rh)
   if not trial.error.is_finite() { fail Rejection.unsolvable(now) }
 
   // Rounding can make `hours` longer than was asked for. Without the min, a step that's too long
@@ -165,6 +221,16 @@ fn Run.try_step(edit self, case: Case, before: Point, next: Point) {
 
   @balance = balance
   @state = trial.outcome.state
+  @room_rh = room_rh
   @humidity.push(Point { x: end, y: @state.rh })
-  @stops = proof_only(@stops + [Stop { hours: end, state: @state, leaked: balance.leaked }])
+  spec from = @stops[@stops.size - 1]
+  spec to = Stop { hours: end, room_rh, state: @state, leaked: balance.leaked }
+  prove identical(to.hours - from.hours, hours)
+  prove identical(
+    stepping.try_step(case, from.state, to.hours - from.hours, from.room_rh, to.room_rh),
+    trial,
+  )
+  prove trial.error <= 0.0001
+  prove is_step(case, from, to)
+  @stops = proof_only(@stops + [to])
 }
