@@ -17,6 +17,23 @@ pub fn Isotherm.from_rows(table: [Row]) -> Isotherm {
       table[i - 1].point.x < table[i].point.x and not table[i].point.y < table[i - 1].point.y
     })
 
+  claim if succeeds {
+    result.curve.points.size == table.size
+      and every i in 0..table.size { identical(result.curve.points[i], table[i].point) }
+  }
+
+  // If the rows are in order, the reasons for a refusal are the falls, each once and in order.
+  claim if every i in 1..table.size { table[i - 1].point.x < table[i].point.x } {
+    if table.size >= 2 and fails Refusal(refusal) {
+      falls = range_list(1, table.size).filter(i => table[i].point.y < table[i - 1].point.y)
+      refusal.reasons.size == falls.size and every at, i in falls {
+        refusal.reasons[at].starts_with(
+          "rows {table[i - 1].number} and {table[i].number}: the isotherm decreases"
+        )
+      }
+    }
+  }
+
   curve = rows.to_curve(table, :rh)
   falls = find_falls(table)
   if not falls.is_empty() {
@@ -46,6 +63,8 @@ fn find_falls(table: [Row]) -> List<Int> {
     if table[i].point.y < table[i - 1].point.y { result.has(i) }
   }
 
+  claim result == range_list(1, table.size).filter(i => table[i].point.y < table[i - 1].point.y)
+
   var falls = List<Int>()
   for i in 1..table.size {
     if table[i].point.y < table[i - 1].point.y { falls.push(i) }
@@ -55,6 +74,8 @@ fn find_falls(table: [Row]) -> List<Int> {
 }
 
 fn describe_fall(before: Row, after: Row) -> Text {
+  claim result.starts_with("rows {before.number} and {after.number}: the isotherm decreases")
+
   "rows {before.number} and {after.number}: the isotherm decreases, from {before.point.y} g/g at "
     + "{before.point.x} % RH to {after.point.y} g/g at {after.point.x} % RH"
 }
