@@ -13,6 +13,21 @@ pub spec fn is_outside(rh: F64, range: Range) -> Bool {
   rh < range.low - 0.0001 or rh > range.high + 0.0001
 }
 
+// Whether this is how the history gets to the point at a position, which is outside the range.
+spec fn Excursion.leads_to(self, history: Curve, at: Int, range: Range) -> Bool {
+  outside = history.points.get(at) else return false
+  if (@side == :below) != (outside.y < range.low - 0.0001) { return false }
+  if at == 0 { return @is_from_start and identical(@hours, outside.x) }
+
+  // The time is within the step, where its line meets the limit.
+  inside = history.points[at - 1]
+  limit = if @side == :below { range.low - 0.0001 } else { range.high + 0.0001 }
+  meets = inside.x + (outside.x - inside.x) * ((limit - inside.y) / (outside.y - inside.y))
+  not @is_from_start
+    and inside.x <= @hours <= outside.x
+    and if inside.x <= meets <= outside.x { @hours == meets } else { true }
+}
+
 pub fn first(history: Curve, range: Range) -> Excursion? {
   claim (result is not none) == any point in history.points { is_outside(point.y, range) }
 
@@ -21,6 +36,12 @@ pub fn first(history: Curve, range: Range) -> Excursion? {
     every point in history.points {
       if is_outside(point.y, range) { not point.x < found.hours }
     }
+  }
+
+  // Nor does it come early, or give the wrong side: it leads to the first point that's outside.
+  claim if result is some(found) {
+    history.points.find_where(point => is_outside(point.y, range)) is some(at)
+      and found.leads_to(history, at, range)
   }
 
   (low, high) = (range.low - margin, range.high + margin)
@@ -34,6 +55,7 @@ pub fn first(history: Curve, range: Range) -> Excursion? {
   inside = history.points[at - 1]
   crossing = mix(inside.x, outside.x, (limit - inside.y) / (outside.y - inside.y))
 
-  // Rounding could put the crossing just past the end of its step.
-  Excursion { hours: min(crossing, outside.x), side, is_from_start: false }
+  // Rounding could put the crossing just past the end of its step, and overflow could make it NaN.
+  hours = min(crossing.max_ignoring_nan(inside.x), outside.x)
+  Excursion { hours, side, is_from_start: false }
 }

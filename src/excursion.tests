@@ -1,4 +1,4 @@
-import ./helpers { curve_of }
+import ./helpers { Rh, curve_of }
 
 fn first_outside(pairs: [(F64, F64)]) -> Excursion? {
   first(curve_of(pairs), Range { low: 45.0, high: 55.0 })
@@ -22,4 +22,25 @@ test "the last point counts" {
 test "a case can start outside" {
   expect first_outside([(7.0, 30.0), (8.0, 50.0)])
     == Excursion { hours: 7.0, side: :below, is_from_start: true }
+}
+
+test "a history is inside until the time that's found, and at a limit then" (rest: List<(u8, Rh)>) {
+  var pairs: List<(F64, F64)> = [(-100.0, 50.0)], hours = -100.0
+  for (gap, rh) in rest {
+    hours += F64(gap) + 0.01
+    pairs.push((hours, 42.0 + F64(rh) * 0.16))
+  }
+
+  history = curve_of(pairs)
+  found = first_outside(pairs)
+  until = history.range(-100.0, found?.hours else hours)
+  expect until.low > 44.99989 and until.high < 55.00011
+  if found is some(exit) {
+    limit = if exit.side == :below { 44.9999 } else { 55.0001 }
+    expect history.at(exit.hours).is_near(limit, 1e-7) and not exit.is_from_start
+  }
+}
+
+test "a step too long to measure still has a time" {
+  expect first_outside([(-1e308, 55.0 + 1e-4), (1e308, 60.0)])?.hours == -1e308
 }
