@@ -45,7 +45,34 @@ Options is cli.Cli {
 
 type Failure = refused(file: Text, Refusal) | rejected(reason: Text)
 
+// No results are printed without a run that passed its checks.
+claim before io.with_stdout(_) { simulation.simulate returned _ }
+claim never uses Stdout except [io.with_stdout, cli.read, cli.report]
+
 fn run(options: Options) {
+  // The run is of the user's own case and files.
+  claim before simulation.simulate(case, history, _) {
+    case.volume == options.volume
+      and case.saturation == options.saturation
+      and case.leak_per_day == options.leak
+      and case.gel_grams == options.gel
+      and case.exchange_per_hour == options.exchange
+      and any isotherm.parse(_) returned table { identical(case.isotherm, table) }
+      and any room.parse(_) returned readings { identical(history, readings) }
+  }
+
+  // The table and the verdict are that run's, and the verdict is about the user's range.
+  claim before timeline.write(shown, room_shown, _, _, _) {
+    any simulation.simulate(_, history, _) returned finished {
+      identical(shown, finished.humidity) and identical(room_shown, history)
+    }
+  }
+
+  claim before summary.of_run(judged, safe) {
+    safe == Range { low: options.safe_low, high: options.safe_high }
+      and any simulation.simulate(_, _, _) returned finished { identical(judged, finished) }
+  }
+
   history = room.parse(io.read_text(options.room.path())) catch Refusal(refusal) {
     fail Failure.refused("{options.room}", refusal)
   }

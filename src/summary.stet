@@ -1,10 +1,12 @@
 // Puts a run's conclusions, or the reason that it has none, into words.
 import ./curve { Range }
-import ./excursion { Excursion }
+import ./excursion { Excursion, is_outside }
 import ./model { Case }
 import ./simulation { Rejection, Run }
 
 pub fn of_run(run: Run, safe: Range) -> Text {
+  claim result.starts_with(verdict(run, safe))
+
   history = run.humidity
   seen = history.range(history.first().x, history.last().x)
   water = run.balance
@@ -18,6 +20,10 @@ pub fn of_run(run: Run, safe: Range) -> Text {
 }
 
 fn verdict(run: Run, safe: Range) -> Text {
+  claim result.starts_with("The case stays within")
+    == every point in run.humidity.points { not is_outside(point.y, safe) }
+  claim result.starts_with("The case starts") == is_outside(run.humidity.points[0].y, safe)
+
   range = "the safe range of {safe.low} to {safe.high} % RH"
   found = excursion.first(run.humidity, safe) else return "The case stays within {range}."
   if found.is_from_start { return "The case starts {found.side} {range}." }
