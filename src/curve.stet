@@ -10,6 +10,14 @@ pub type Curve { pub readonly points: List<Point> }
   claim @points.size > 0
   claim every i in 1..@points.size { @points[i - 1].x < @points[i].x }
 
+// A point is to the right of all those before it, and not just the last.
+proof fn rises(curve: Curve, i: Int, j: Int) {
+  require 0 <= i <= j < curve.points.size
+  claim i == j or curve.points[i].x < curve.points[j].x
+
+  if i < j { rises(curve, i, j - 1) }
+}
+
 pub fn Curve.new(first: Point) -> Curve { Curve { points: [first] } }
 
 pub fn Curve.push(edit self, point: Point) {
@@ -24,7 +32,18 @@ pub fn Curve.first(self) -> Point { @points[0] }
 pub fn Curve.last(self) -> Point { @points[@points.size - 1] }
 
 pub fn Curve.at(self, x: F64) -> F64 {
+  claim every i in 1..@points.size {
+    (left, right) = (@points[i - 1], @points[i])
+    if left.x <= x < right.x {
+      identical(result, left.y + (right.y - left.y) * ((x - left.x) / (right.x - left.x)))
+    }
+  }
+
+  claim if x >= @points[@points.size - 1].x { identical(result, @points[@points.size - 1].y) }
+
   next = @points.partition_point(point => point.x <= x)
+  prove every i in 0..next { @points[i].x <= x } by { rises(self, i, next - 1) }
+  prove every i in next..@points.size { not @points[i].x <= x } by { rises(self, next, i) }
   if next == 0 { return @first().y }
   if next == @points.size { return @last().y }
   y_between(@points[next - 1], @points[next], x)
@@ -32,9 +51,25 @@ pub fn Curve.at(self, x: F64) -> F64 {
 
 // Returns the lowest and highest values from one x to another, including both.
 pub fn Curve.range(self, from: F64, to: F64) -> Range {
+  // No peak between them is left out, however narrow.
+  claim every point in @points {
+    if from < point.x < to { not point.y < result.low and not point.y > result.high }
+  }
+
   var range = Range { low: min(@at(from), @at(to)), high: max(@at(from), @at(to)) }
-  for point in @points[@points.partition_point(each => each.x <= from)..] {
-    if point.x >= to { break }
+  after = @points.partition_point(point => point.x <= from)
+  prove every i in 0..after { @points[i].x <= from } by { rises(self, i, after - 1) }
+  for at in after..@points.size {
+    invariant every i in after..at {
+      not @points[i].y < range.low and not @points[i].y > range.high
+    }
+
+    point = @points[at]
+    if point.x >= to {
+      prove every i in at..@points.size { @points[i].x >= to } by { rises(self, at, i) }
+      break
+    }
+
     range = Range { low: min(range.low, point.y), high: max(range.high, point.y) }
   }
 

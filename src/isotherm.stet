@@ -83,4 +83,9 @@ fn describe_fall(before: Row, after: Row) -> Text {
 pub fn Isotherm.water_at(self, rh: F64) -> F64 { @curve.at(rh) }
 
 // The humidities that the table covers.
-pub fn Isotherm.coverage(self) -> Range { Range { low: @curve.first().x, high: @curve.last().x } }
+pub fn Isotherm.coverage(self) -> Range {
+  claim identical(result.low, @curve.points[0].x)
+  claim identical(result.high, @curve.points[@curve.points.size - 1].x)
+
+  Range { low: @curve.first().x, high: @curve.last().x }
+}
