@@ -10,14 +10,6 @@ pub type Curve { pub readonly points: List<Point> }
   claim @points.size > 0
   claim every i in 1..@points.size { @points[i - 1].x < @points[i].x }
 
-// A point is to the right of all those before it, and not just the last.
-proof fn rises(curve: Curve, i: Int, j: Int) {
-  require 0 <= i <= j < curve.points.size
-  claim i == j or curve.points[i].x < curve.points[j].x
-
-  if i < j { rises(curve, i, j - 1) }
-}
-
 pub fn Curve.new(first: Point) -> Curve { Curve { points: [first] } }
 
 pub fn Curve.push(edit self, point: Point) {
@@ -42,8 +34,8 @@ pub fn Curve.at(self, x: F64) -> F64 {
   claim if x >= @points[@points.size - 1].x { identical(result, @points[@points.size - 1].y) }
 
   next = @points.partition_point(point => point.x <= x)
-  prove every i in 0..next { @points[i].x <= x } by { rises(self, i, next - 1) }
-  prove every i in next..@points.size { not @points[i].x <= x } by { rises(self, next, i) }
+  prove every i in 0..next { @points[i].x <= x }
+  prove every i in next..@points.size { not @points[i].x <= x }
   if next == 0 { return @first().y }
   if next == @points.size { return @last().y }
   y_between(@points[next - 1], @points[next], x)
@@ -58,7 +50,7 @@ pub fn Curve.range(self, from: F64, to: F64) -> Range {
 
   var range = Range { low: min(@at(from), @at(to)), high: max(@at(from), @at(to)) }
   after = @points.partition_point(point => point.x <= from)
-  prove every i in 0..after { @points[i].x <= from } by { rises(self, i, after - 1) }
+  prove every i in 0..after { @points[i].x <= from }
   for at in after..@points.size {
     invariant every i in after..at {
       not @points[i].y < range.low and not @points[i].y > range.high
@@ -66,7 +58,7 @@ pub fn Curve.range(self, from: F64, to: F64) -> Range {
 
     point = @points[at]
     if point.x >= to {
-      prove every i in at..@points.size { @points[i].x >= to } by { rises(self, at, i) }
+      prove every i in at..@points.size { @points[i].x >= to }
       break
     }
 

@@ -58,8 +58,9 @@ pub fn simulate(case: Case, room: Curve, start: Start) -> Run {
 
   claim if succeeds { result.hours() == room.last().x }
 
-  // Each stop comes from the one before by an accurate step, which was given the room's humidity at
-  // both. That's the reading's own on a reading, and on the line between two readings elsewhere.
+  // Each stop comes from the one before by a step that passed its error estimate, and was given the
+  // room's humidity at both. That's the reading's own on a reading, and on the line between two
+  // readings elsewhere.
   claim if succeeds { result.is_stepped(case) and result.follows(room) }
 
   // The run begins as the user asked, and water is conserved from there to the end of every step.
@@ -115,6 +116,7 @@ pub fn simulate(case: Case, room: Curve, start: Start) -> Run {
       leaked: 0.0,
     })
 
+    // What's claimed of the whole run holds of the stops so far.
     invariant run.conserves_water(case) and run.reports_its_balance(case)
     invariant run.is_stepped(case) and run.follows(room)
 
@@ -225,12 +227,6 @@ fn Run.try_step(edit self, case: Case, before: Point, next: Point) {
   @humidity.push(Point { x: end, y: @state.rh })
   spec from = @stops[@stops.size - 1]
   spec to = Stop { hours: end, room_rh, state: @state, leaked: balance.leaked }
-  prove identical(to.hours - from.hours, hours)
-  prove identical(
-    stepping.try_step(case, from.state, to.hours - from.hours, from.room_rh, to.room_rh),
-    trial,
-  )
-  prove trial.error <= 0.0001
   prove is_step(case, from, to)
   @stops = proof_only(@stops + [to])
 }
