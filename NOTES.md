@@ -22,5 +22,6 @@
 - Rows out of order are refused and named, not sorted. A file's faults are reported in turn: all its
   bad cells, then all its rows out of order, then all its decreases.
 - The room may go beyond the isotherm's rows, as long as the case doesn't.
-- A run is rejected if it tries ten million steps between two readings of the room.
+- A run is rejected if it tries ten million steps between two readings of the room, or needs a step
+  that's too short to add to the hour that it has reached.
 - `--every` is at least 0.001 hours, since that's how finely times are printed.
