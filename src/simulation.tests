@@ -98,6 +98,21 @@ test "a case may settle on the isotherm's last row" {
   expect run.humidity.last().y.is_near(60.0, 1e-4)
 }
 
+test "a well-buffered case may rest on the isotherm's last row, and then take a short step" {
+  case = Case {
+    volume: 0.1,
+    saturation: 17.3,
+    leak_per_day: 12.0,
+    gel_grams: 5000.0,
+    exchange_per_hour: 20.0,
+    isotherm: isotherm_of("20,0.115\n30,0.17\n40,0.22\n50,0.265\n60,0.30"),
+  }
+
+  room = curve_of([(0.0, 60.0), (43800.0, 60.0), (43800.1, 60.0), (43824.0, 50.0)])
+  run = simulate(case, room, settled_at(50.0))
+  expect run.humidity.range(0.0, 43824.0).high.is_near(60.0, 1e-4)
+}
+
 test "the gel has to start on its isotherm" {
   start = Start { air_rh: 50.0, gel_rh: each(39.9, 60.1) }
   expect simulate(partly_measured(), steady(50.0, 1.0), start) fails :gel_off_isotherm
