@@ -1,8 +1,9 @@
 // Compares the simulation with the exact solution, on cases that the explicit model can't reach.
 import math { tau }
 import random
-import ./curve { Curve }
+import ./curve { Curve, Range }
 import ./exact
+import ./excursion
 import ./helpers { Rh, Shape, curve_of, isotherm_of, plain_case }
 import ./isotherm { Isotherm }
 import ./model { Case }
@@ -120,6 +121,25 @@ test "any speed of gel follows the exact solution" (shape: Shape?, air: Rh, gel:
 
   start = Start { air_rh: F64(air), gel_rh: F64(gel) }
   expect_exact(drawn_case(edit rng, isotherm), curve_of(pairs), start)
+}
+
+// Water only moves from damp to dry, so nothing can take the case past the room. The rests are
+// about as long as it takes to settle, and the readings after them force steps of every length.
+test "a case that settles on an end of its isotherm gets a result, and is safe there" (seed: u64) {
+  var rng = random.new(seed)
+  slope = spread(edit rng, -3.5, -2.0)
+  middle = "{41.0 + 18.0 * rng.float()},{0.1 + 10.0 * slope}"
+  isotherm = isotherm_of("40,0.1\n{middle}\n60,{0.1 + 20.0 * slope}")
+  case = drawn_case(edit rng, isotherm)
+  rh = if rng.chance(0.5) { 40.0 } else { 60.0 }
+  capacity = 1.0 + case.gel_grams * slope / case.air_grams_per_rh()
+  time_constant = capacity * 24.0 / case.leak_per_day + 1.0 / case.exchange_per_hour
+  for _ in 0..20 {
+    rest = time_constant * spread(edit rng, 1.0, 1.8)
+    room = curve_of([(0.0, rh)] + [0.0, 1e-4, 0.01, 1.0, 100.0].map(gap => (rest + gap, rh)))
+    run = simulate(case, room, Start { air_rh: 50.0, gel_rh: 50.0 })
+    expect excursion.first(run.humidity, Range { low: 40.0, high: 60.0 }) is none
+  }
 }
 
 // A room that follows the seasons and the time of day, with a noisy logger and the odd spike.
