@@ -82,6 +82,11 @@ fn describe_fall(before: Row, after: Row) -> Text {
 
 pub fn Isotherm.water_at(self, rh: F64) -> F64 { @curve.at(rh) }
 
+// How far a load is above the table's last row or below its first, and otherwise 0.
+pub fn Isotherm.water_beyond(self, load: F64) -> F64 {
+  max(max(load - @curve.last().y, @curve.first().y - load), 0.0)
+}
+
 // The humidities that the table covers.
 pub fn Isotherm.coverage(self) -> Range {
   claim identical(result.low, @curve.points[0].x)

@@ -35,15 +35,14 @@ pub fn try_step(case: Case, from: State, hours: F64, room_from: F64, room_to: F6
     passed_rows_error(case, hours, from.rh, end.rh),
   )
 
+  state = State {
+    rh: extrapolate(whole.state.rh, end.rh),
+    load: extrapolate(whole.state.load, end.load),
+  }
+
   Trial {
-    outcome: Outcome {
-      state: State {
-        rh: extrapolate(whole.state.rh, end.rh),
-        load: extrapolate(whole.state.load, end.load),
-      },
-      leaked: extrapolate(whole.leaked, first.leaked + second.leaked),
-    },
-    error: max(air_error, gel_error),
+    outcome: Outcome { state, leaked: extrapolate(whole.leaked, first.leaked + second.leaked) },
+    error: max(max(air_error, gel_error), overfill_error(case, from.load, state.load)),
   }
 }
 
@@ -65,6 +64,14 @@ fn passed_rows_error(case: Case, hours: F64, from_rh: F64, to_rh: F64) -> F64 {
   // hardly moved. Without this limit, air that's resting on a very steep part of the isotherm could
   // need shorter steps than the clock can count.
   min(error, (high - low) * (1.0 + case.air_changes(hours)))
+}
+
+// Extrapolating can take the gel's water a little beyond the isotherm's rows. The gel can't keep
+// that at any humidity, so the air would later get all of it. It counts ten times over, to stay
+// well inside the margin at which the air is found to have left the rows.
+fn overfill_error(case: Case, from_load: F64, to_load: F64) -> F64 {
+  added = case.isotherm.water_beyond(to_load) - case.isotherm.water_beyond(from_load)
+  10.0 * case.gel_grams * added / case.air_grams_per_rh()
 }
 
 // The most that the humidity could move if the air and this much gel shared an extra load. The gel
