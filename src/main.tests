@@ -131,6 +131,15 @@ test "a missing or wrong file is named" with scenarios {
   })
 }
 
+// The first has a degree sign as Windows saves it.
+test "a logger's other columns are ignored" with scenarios {
+  others = each(concat(["Temp (", [u8(0xb0)], "C),Note"]), concat(["Unit,unit"]))
+  with_files(() => {
+    scenarios.write_file("logger", concat(["hours,rh,", others, "\n0,70,a,b\n48,70,c,d\n"]))
+    expect casehum("--room logger --air-rh 50") == casehum("--air-rh 50")
+  })
+}
+
 test "a number that's out of range is refused" with scenarios {
   (option, value) = each(
     ("--volume", "0"),
