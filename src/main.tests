@@ -140,6 +140,36 @@ test "a logger's other columns are ignored" with scenarios {
   })
 }
 
+// There are few headings, so that they often repeat.
+data OtherColumn { position: u8, heading: Bool?, cell: List<u8> }
+
+fn quoted(cell: [u8]) -> List<u8> { concat(["\"", cell.replace("\"", "\"\""), "\""]) }
+
+fn with_columns(text: Str, others: [OtherColumn]) -> List<u8> {
+  var lines = List<List<u8>>()
+  for row, line in text.lines() {
+    var cells = line.split(',').map(cell => copy cell.bytes)
+    for other in others {
+      heading = if other.heading is some(name) { "{name}" } else { "" }
+      cell = if row == 0 { quoted(heading) } else { quoted(other.cell) }
+      cells.insert(Int(other.position) % (cells.size + 1), cell)
+    }
+
+    lines.push(cells.join(","))
+  }
+
+  lines.join("\n")
+}
+
+test "no other column changes the results" (others: List<OtherColumn>) with scenarios {
+  with_files(() => {
+    scenarios.write_file("logger", with_columns("hours,rh\n0,70\n48,70", others))
+    scenarios.write_file("supplier", with_columns("rh,water\n0,0\n100,0.4", others))
+    options = "--air-rh 50 --gel 25 --every 24"
+    expect casehum("--room logger --isotherm supplier {options}") == casehum(options)
+  })
+}
+
 test "a number that's out of range is refused" with scenarios {
   (option, value) = each(
     ("--volume", "0"),
