@@ -9,7 +9,7 @@ pub type Isotherm {
   // Damper air never leaves the gel drier. That gives each implicit step exactly one solution.
   claim every i in 1..@curve.points.size { not @curve.points[i].y < @curve.points[i - 1].y }
 
-pub fn parse(text: Str) -> Isotherm { Isotherm.from_rows(rows.read(text, :rh, :water)) }
+pub fn parse(file: [u8]) -> Isotherm { Isotherm.from_rows(rows.read(file, :rh, :water)) }
 
 pub fn Isotherm.from_rows(table: [Row]) -> Isotherm {
   claim succeeds

@@ -73,11 +73,11 @@ fn run(options: Options) {
       and any simulation.simulate(_, _, _) returned finished { identical(judged, finished) }
   }
 
-  history = room.parse(io.read_text(options.room.path())) catch Refusal(refusal) {
+  history = room.parse(io.read(options.room.path())) catch Refusal(refusal) {
     fail Failure.refused("{options.room}", refusal)
   }
 
-  table = isotherm.parse(io.read_text(options.isotherm.path())) catch Refusal(refusal) {
+  table = isotherm.parse(io.read(options.isotherm.path())) catch Refusal(refusal) {
     fail Failure.refused("{options.isotherm}", refusal)
   }
 

@@ -2,4 +2,4 @@
 import ./curve { Curve }
 import ./rows
 
-pub fn parse(text: Str) -> Curve { rows.to_curve(rows.read(text, :hours, :rh), :hours) }
+pub fn parse(file: [u8]) -> Curve { rows.to_curve(rows.read(file, :hours, :rh), :hours) }

@@ -1,7 +1,7 @@
 import ./helpers { curve_of }
 
-fn refusal(text: Str) -> List<Text> {
-  _ = parse(text) catch e { return e.reasons }
+fn refusal(file: [u8]) -> List<Text> {
+  _ = parse(file) catch e { return e.reasons }
   []
 }
 
@@ -32,12 +32,22 @@ test "a file that isn't a history is refused" {
     == ["the first row must have the headings hours and rh"]
   expect refusal(each("hours,rh\n", "hours,rh\n0,50\n"))
     == ["there must be at least two rows of numbers"]
-  expect refusal("hours,rh\n0,50\n1,50,5\n")
+  expect refusal(each("hours,rh\n0,50\n1,50,5\n", "hours,rh\n0,50\n1\n"))
     == ["a row has a different number of cells than the header, on line 3"]
+  expect refusal("hours,rh,RH\n0,50,60\n1,50,60\n") == ["more than one column has the heading rh"]
+}
+
+test "another encoding can't pass for a number" {
+  expect refusal(concat(["hours,rh\n0,5", [u8(0xb0)], "0\n1,50\n"]))
+    == ["row 2: rh must be a number from 0 to 100"]
+
+  utf16 = "hours,rh\r\n0,50\r\n1,50\r\n".bytes.flat_map(byte => [byte, 0])
+  expect refusal(concat([[u8(0xff), 0xfe], utf16]))
+    == ["it isn't plain text, so save it as CSV in UTF-8"]
 }
 
 test "a damaged file is read or refused, without a crash" (position: u8, byte: u8) {
   var bytes = copy "hours,rh\n0,50\n\"1.5\",6e1\n".bytes
   bytes[Int(position) % bytes.size] = byte
-  _ = refusal(bytes.utf8_lossy())
+  _ = refusal(bytes)
 }

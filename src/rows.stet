@@ -14,22 +14,32 @@ pub table Column | low: F64        | high: F64       | expected: Str {
   water          | 0.0             | F64.max_value() | "a number that's 0 or more"
 }
 
-// Columns are found by their headings, and any others are ignored.
-pub fn read(text: Str, x: Column, y: Column) -> List<Row> {
-  read_csv(text, x, y) catch csv.ParseError(e) { fail Refusal { reasons: ["{e}"] } }
+// Columns are found by their headings, and any others are ignored. Numbers and our headings are
+// ASCII, so the encoding of the rest doesn't matter.
+pub fn read(file: [u8], x: Column, y: Column) -> List<Row> {
+  // A workbook or UTF-16 would otherwise be refused with a puzzling complaint about its CSV.
+  if file.cut('\n').0.has(0) {
+    fail Refusal { reasons: ["it isn't plain text, so save it as CSV in UTF-8"] }
+  }
+
+  read_csv(file.utf8_lossy(), x, y) catch csv.ParseError(e) { fail Refusal { reasons: ["{e}"] } }
 }
 
 fn read_csv(text: Str, x: Column, y: Column) -> List<Row> {
-  var reader = csv.named_reader(text, ',')
-  reader.rename_columns(name => name.trim().lower_ascii())
-  if not (reader.names.has(x.name) and reader.names.has(y.name)) {
-    fail Refusal { reasons: ["the first row must have the headings {x.name} and {y.name}"] }
-  }
+  var reader = csv.reader(text, ',')
+  headings = if reader.next() { reader.row.map(name => name.trim().lower_ascii()) } else { [] }
+  (some(x_at), some(y_at)) = (find_column(headings, x), find_column(headings, y))
+    else fail Refusal { reasons: ["the first row must have the headings {x.name} and {y.name}"] }
 
   var rows = List<Row>(), reasons = List<Text>()
   while reader.next() {
-    x_value = read_cell(reader, x, edit reasons)
-    y_value = read_cell(reader, y, edit reasons)
+    // A decimal comma, for one, would put a row's numbers under the wrong headings.
+    if reader.row.size != headings.size {
+      fail csv.ParseError { line: reader.line, kind: :wrong_cell_count }
+    }
+
+    x_value = read_cell(reader, x_at, x, edit reasons)
+    y_value = read_cell(reader, y_at, y, edit reasons)
     if x_value is some(across) and y_value is some(up) {
       rows.push(Row { number: reader.row_number, point: Point { x: across, y: up } })
     }
@@ -39,8 +49,16 @@ fn read_csv(text: Str, x: Column, y: Column) -> List<Row> {
   rows
 }
 
-fn read_cell(reader: csv.Reader, column: Column, edit reasons: List<Text>) -> F64? {
-  cell = reader.get(column.name) else panic("the headings were checked")
+fn find_column(headings: [Text], column: Column) -> Int? {
+  if headings.count(heading => heading == column.name) > 1 {
+    fail Refusal { reasons: ["more than one column has the heading {column.name}"] }
+  }
+
+  headings.find_where(heading => heading == column.name)
+}
+
+fn read_cell(reader: csv.Reader, at: Int, column: Column, edit reasons: List<Text>) -> F64? {
+  cell = reader.row[at]
   if cell.trim().to_float() is some(value) and column.low <= value <= column.high { return value }
   reasons.push("row {reader.row_number}: {column.name} must be {column.expected}")
   none
