@@ -25,6 +25,12 @@ test "rounding doesn't repeat the last row" {
     == ["hours", "0.000", "0.300", "0.600", "0.900"]
 }
 
+test "the last two rows don't have the same time" {
+  level = curve_of([(0.0006, 50.0), (1.0014, 50.0)])
+  expect csv_lines(level, level, 1.0).map(each => "{each.cut(',').0}")
+    == ["hours", "0.001", "1.001"]
+}
+
 test "the default interval suits the length of the history" {
   lengths = [1e-9, 48.0, 1008.0, 8760.0, 1e6]
   expect lengths.map(hours => default_interval(curve_of([(0.0, 50.0), (hours, 50.0)])))
