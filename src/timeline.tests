@@ -31,6 +31,17 @@ test "the last two rows don't have the same time" {
     == ["hours", "0.001", "1.001"]
 }
 
+// The times are in ten-thousandths of an hour, so they're often close to a tie or to 0.
+test "the printed times rise, and nothing is printed as minus 0" (first: i8, more: u8, gap: u8) {
+  (start, end) = (F64(first) / 1e4, F64(Int(first) + 11 + Int(more)) / 1e4)
+  dry = curve_of([(start, -1e-9), (end, -1e-9)])
+  rows = csv_lines(dry, dry, 0.001 + F64(gap % 32) / 1e4)[1..].map(row => "{row},")
+  times = rows.map(row => row.cut(',').0.to_float() else panic("it's a number"))
+  expect times[0].is_near(start, 0.00051) and times[times.size - 1].is_near(end, 0.00051)
+  for i in 1..times.size { expect times[i - 1] < times[i] }
+  expect not rows.any(row => row.contains("-0.00,") or row.contains("-0.000,"))
+}
+
 test "the default interval suits the length of the history" {
   lengths = [1e-9, 48.0, 1008.0, 8760.0, 1e6]
   expect lengths.map(hours => default_interval(curve_of([(0.0, 50.0), (hours, 50.0)])))
