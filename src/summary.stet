@@ -3,6 +3,7 @@ import ./curve { Range }
 import ./excursion { Excursion, is_outside }
 import ./model { Case }
 import ./simulation { Rejection, Run }
+import ./timeline { format_hours, format_rh }
 
 pub fn of_run(run: Run, safe: Range) -> Text {
   claim result.starts_with(verdict(run, safe))
@@ -12,7 +13,7 @@ pub fn of_run(run: Run, safe: Range) -> Text {
   water = run.balance
   """
     {verdict(run, safe)}
-    Humidity  {seen.low.to_fixed(2)} to {seen.high.to_fixed(2)} % RH
+    Humidity  {format_rh(seen.low)} to {format_rh(seen.high)} % RH
     Water     leaked in {grams(water.leaked)}, air gained {grams(water.air_gain)}, gel gained {grams(water.gel_gain)}
     Balance   off by {grams(water.miss())}, within the tolerance of {grams(water.tolerance)}
     Steps     {history.points.size - 1} taken, {run.retries} retried
@@ -47,7 +48,7 @@ pub fn of_rejection(rejection: Rejection, case: Case) -> Text {
   }
 }
 
-fn hour(hours: F64) -> Text { "hour {hours.to_fixed(3)}" }
+fn hour(hours: F64) -> Text { "hour {format_hours(hours)}" }
 
 // Four significant digits, since cases run from a specimen jar to a room.
 fn grams(amount: F64) -> Text {

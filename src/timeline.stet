@@ -30,21 +30,27 @@ pub fn write<E>(case: Curve, room: Curve, every: Interval, layout: Layout, add: 
     count += 1
     due = start + F64(count) * every
 
-    // A row that would print with the same time as the last row is merged into it.
-    hours = if end - due < 0.0005 { end } else { due }
+    // No two rows print with the same time: one that would is merged into a later row.
+    hours = if due.round_to(3) >= end.round_to(3) { end } else { due }
+    if hours < end and hours.round_to(3) == previous.round_to(3) { continue }
     add(line(cells(case, room, previous, hours), layout))
     previous = hours
   }
 }
 
 fn cells(case: Curve, room: Curve, previous: F64, hours: F64) -> List<Text> {
-  [hours.to_fixed(3)] + humidities(case, previous, hours) + humidities(room, previous, hours)
+  [format_hours(hours)] + humidities(case, previous, hours) + humidities(room, previous, hours)
 }
 
 fn humidities(history: Curve, previous: F64, hours: F64) -> List<Text> {
   range = history.range(previous, hours)
-  [history.at(hours), range.low, range.high].map(rh => rh.to_fixed(2))
+  [history.at(hours), range.low, range.high].map(format_rh)
 }
+
+// Rounding first keeps a number that's a hair below 0 from printing as -0.00.
+pub fn format_hours(hours: F64) -> Text { hours.round_to(3).to_fixed(3) }
+
+pub fn format_rh(rh: F64) -> Text { rh.round_to(2).to_fixed(2) }
 
 fn line(row: [Text], layout: Layout) -> Text {
   match layout {
