@@ -73,6 +73,14 @@ fn run(options: Options) {
       and any simulation.simulate(_, _, _) returned finished { identical(judged, finished) }
   }
 
+  // A run isn't finished until its table and its summary have been written.
+  claim if succeeds {
+    timeline.write returned _
+      and summary.of_run returned _
+      and io.with_stdout returned _
+      and if options.csv { Stderr.write returned :done }
+  }
+
   history = room.parse(io.read(options.room.path())) catch Refusal(refusal) {
     fail Failure.refused("{options.room}", refusal)
   }
