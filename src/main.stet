@@ -109,7 +109,9 @@ fn run(options: Options) {
   every = options.every else timeline.default_interval(history)
   if options.csv {
     io.with_stdout(add => timeline.write(result.humidity, history, every, :csv, add))
-    io.print_error(conclusions)
+    if Stderr.write("{conclusions}\n") is :failed(reason) {
+      fail io.Error { path: "standard error", reason }
+    }
   } else {
     io.with_stdout(add => {
       timeline.write(result.humidity, history, every, :aligned, add)
