@@ -61,6 +61,20 @@ fn run(options: Options) {
       and any room.parse(_) returned readings { identical(history, readings) }
   }
 
+  claim before room.parse(file) {
+    any io.read(path, _) returned bytes { path == options.room.path() and file == bytes }
+  }
+
+  claim before isotherm.parse(file) {
+    any io.read(path, _) returned bytes { path == options.isotherm.path() and file == bytes }
+  }
+
+  // It starts from any humidity that the user gave.
+  claim before simulation.simulate(_, _, start) {
+    (if options.air_rh is some(rh) { start.air_rh == rh })
+      and if options.gel_rh is some(rh) { start.gel_rh == rh }
+  }
+
   // The table and the verdict are that run's, and the verdict is about the user's range.
   claim before timeline.write(shown, room_shown, _, _, _) {
     any simulation.simulate(_, history, _) returned finished {
