@@ -27,9 +27,16 @@ fn verdict(run: Run, safe: Range) -> Text {
 
   range = "the safe range of {safe.low} to {safe.high} % RH"
   found = excursion.first(run.humidity, safe) else return "The case stays within {range}."
+  of_excursion(found, run.humidity.first().x, range)
+}
+
+fn of_excursion(found: Excursion, start_hours: F64, range: Str) -> Text {
+  claim not result.starts_with("The case stays within")
+  claim result.starts_with("The case starts") == found.is_from_start
+
   if found.is_from_start { return "The case starts {found.side} {range}." }
 
-  days = (found.hours - run.humidity.first().x) / 24.0
+  days = (found.hours - start_hours) / 24.0
   "The case first goes {found.side} {range} at {hour(found.hours)}, after {days.to_fixed(1)} days."
 }
 
