@@ -8,9 +8,9 @@
 - The spec doesn't say what happens beyond the ends of the isotherm. A run that takes the case
   there is rejected, since any answer would rest on a guess about the gel.
 - Should the verdict say when a case is too close to call? Today a case counts as outside once it's
-  0.0001 % RH past a limit, so rule 5 holds only that closely, and a slow exit is reported late. With
-  a limit of 55 and a time constant of 1,000 hours, a room at 55.1 gives an exit 2 hours late in
-  3,932, one at 55.01 gives 16 hours late in 6,217, and one at 55.00009 "stays within". The
+  0.0001 % RH past a limit, so rule 5 holds only that closely, and a slow exit is reported late.
+  With a limit of 55 and a time constant of 1,000 hours, a room at 55.1 gives an exit 2 hours late
+  in 3,932, one at 55.01 gives 16 hours late in 6,217, and one at 55.00009 "stays within". The
   alternative is a third verdict, or a span of times, for a case within 0.01 % RH of a limit.
 - Will anyone give hours since 1970, with gel that responds in a fraction of a second? If that gel
   starts out of equilibrium, the run is rejected, from about 100,000 exchanges an hour in a
