@@ -100,6 +100,20 @@ test "a decreasing isotherm is refused, even with no gel" with scenarios {
   })
 }
 
+// In grams per gram, this gel lets the case go above its range.
+test "an isotherm in percent is refused, and gets no all-clear" with scenarios {
+  with_files(() => {
+    scenarios.write_file("grams", "rh,water\n0,0\n50,0.265\n100,0.355\n")
+    scenarios.write_file("percent", "rh,water\n0,0\n50,26.5\n100,35.5\n")
+    options = "--air-rh 50 --gel 25 --every 48"
+    expect verdict("--isotherm grams {options}").starts_with("The case first goes above")
+
+    rule = "water must be a number from 0 to 2, in grams per gram of dry gel, not percent"
+    expect casehum("--isotherm percent {options}")
+      == failure(1, "percent: row 3: {rule}\ncasehum: percent: row 4: {rule}")
+  })
+}
+
 test "a run that doesn't conserve water prints no results" with scenarios {
   with_files(() => {
     result = casehum("--air-rh 50 --gel 1e20")
