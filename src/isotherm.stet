@@ -9,6 +9,9 @@ pub type Isotherm {
   // Damper air never leaves the gel drier. That gives each implicit step exactly one solution.
   claim every i in 1..@curve.points.size { not @curve.points[i].y < @curve.points[i - 1].y }
 
+  // No silica gel holds more than twice its weight. One that did would make any case look safe.
+  claim every point in @curve.points { 0.0 <= point.y <= 2.0 }
+
 pub fn parse(file: [u8]) -> Isotherm { Isotherm.from_rows(rows.read(file, :rh, :water)) }
 
 pub fn Isotherm.from_rows(table: [Row]) -> Isotherm {

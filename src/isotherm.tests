@@ -1,3 +1,5 @@
+const water_rule = "water must be a number from 0 to 2, in grams per gram of dry gel, not percent"
+
 fn refusal(text: Str) -> List<Text> {
   _ = parse(text) catch e { return e.reasons }
   []
@@ -41,4 +43,21 @@ test "exactly the offending rows are named" (first: Level, second: Level, more: 
   }
 
   expect refusal(text).map(reason => "{reason.cut(':').0}") == expected
+}
+
+type Tenths = Int where -5 <= it <= 40
+
+test "exactly the rows that no gel could hold are named" (waters: List<Tenths>) {
+  var text = "rh,water\n", expected = List<Text>()
+  for i, tenths in waters {
+    text.add("{F64(i) * 100.0 / F64(waters.size)},{F64(tenths) / 10.0}\n")
+    if tenths is not 0..=20 { expected.push("row {i + 2}: {water_rule}") }
+  }
+
+  // Other faults are only reported if there's no bad cell.
+  if expected.is_empty() {
+    expect not refusal(text).any(reason => reason.contains(water_rule))
+  } else {
+    expect refusal(text) == expected
+  }
 }
