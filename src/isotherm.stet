@@ -15,6 +15,7 @@ pub type Isotherm {
 pub fn parse(file: [u8]) -> Isotherm { Isotherm.from_rows(rows.read(file, :rh, :water)) }
 
 pub fn Isotherm.from_rows(table: [Row]) -> Isotherm {
+  proved require every row in table { 0.0 <= row.point.y <= 2.0 }
   claim succeeds
     == (table.size >= 2 and every i in 1..table.size {
       table[i - 1].point.x < table[i].point.x and not table[i].point.y < table[i - 1].point.y

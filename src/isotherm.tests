@@ -27,7 +27,23 @@ test "a decrease can't hide in rows that are out of order, or that share a humid
 }
 
 test "gel can't hold less than no water" {
-  expect refusal("rh,water\n0,-0.1\n50,0.2\n") == ["row 2: water must be a number that's 0 or more"]
+  expect refusal("rh,water\n0,-0.1\n50,0.2\n") == ["row 2: {water_rule}"]
+}
+
+test "gel may hold twice its weight, and no more" {
+  expect parse("rh,water\n0,0\n100,2\n").water_at(100.0) == 2.0
+  expect refusal("rh,water\n0,0\n50,1\n100,2.001\n") == ["row 4: {water_rule}"]
+}
+
+test "too much water is named in its turn with the other bad cells" {
+  expect refusal("rh,water\n0,\n101,26.5\n60,30%\nwet,0.3\n100,35.5\n") == [
+    "row 2: {water_rule}",
+    "row 3: rh must be a number from 0 to 100",
+    "row 3: {water_rule}",
+    "row 4: {water_rule}",
+    "row 5: rh must be a number from 0 to 100",
+    "row 6: {water_rule}",
+  ]
 }
 
 type Level = Int where 0 <= it <= 3
@@ -38,7 +54,7 @@ test "exactly the offending rows are named" (first: Level, second: Level, more: 
 
   var text = "rh,water\n", expected = List<Text>()
   for i, level in levels {
-    text.add("{F64(i) * 100.0 / F64(levels.size)},{level}\n")
+    text.add("{F64(i) * 100.0 / F64(levels.size)},{F64(level) / 2.0}\n")
     if i > 0 and level < levels[i - 1] { expected.push("rows {i + 1} and {i + 2}") }
   }
 

@@ -8,15 +8,24 @@ pub data Row { number: Int, point: Point }
 // Why a file can't be used, as one message for each fault.
 pub data Refusal { reasons: List<Text> }
 
+// A file can't say what its unit is, so the limit is what tells a percentage apart.
+const expected_water = "a number from 0 to 2, in grams per gram of dry gel, not percent"
+
 pub table Column | low: F64        | high: F64       | expected: Str {
   hours          | F64.min_value() | F64.max_value() | "a number"
   rh             | 0.0             | 100.0           | "a number from 0 to 100"
-  water          | 0.0             | F64.max_value() | "a number that's 0 or more"
+  water          | 0.0             | 2.0             | expected_water
 }
 
 // Columns are found by their headings, and any others are ignored. Numbers and our headings are
 // ASCII, so the encoding of the rest doesn't matter.
 pub fn read(file: [u8], x: Column, y: Column) -> List<Row> {
+  claim if succeeds {
+    every row in result {
+      x.low <= row.point.x <= x.high and y.low <= row.point.y <= y.high
+    }
+  }
+
   // A workbook or UTF-16 would otherwise be refused with a puzzling complaint about its CSV.
   if file.cut('\n').0.has(0) {
     fail Refusal { reasons: ["it isn't plain text, so save it as CSV in UTF-8"] }
