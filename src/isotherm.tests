@@ -19,6 +19,11 @@ test "each decrease is named, however small" {
   ]
 }
 
+test "a decrease can't hide behind a blank row" {
+  expect refusal("rh,water\n0,0\n50,0.265\n,\n60,0.25\n100,0.355\n")
+    == ["rows 3 and 5: the isotherm decreases, from 0.265 g/g at 50 % RH to 0.25 g/g at 60 % RH"]
+}
+
 test "a decrease can't hide in rows that are out of order, or that share a humidity" {
   expect refusal("rh,water\n60,0.1\n40,0.2\n40,0.3\n") == [
     "rows 2 and 3: rh must rise, but goes from 60 to 40",

@@ -184,6 +184,44 @@ test "no other column changes the results" (others: List<OtherColumn>) with scen
   })
 }
 
+// Returns the table's rows for a small case with these files, and then the verdict.
+fn results_for(room_file: Str, isotherm_file: Str) -> List<Text> {
+  scenarios.write_file("logger", room_file)
+  scenarios.write_file("supplier", isotherm_file)
+  result = casehum(
+    "--room logger --isotherm supplier --leak 2 --gel 100 --exchange 0.2 --saturation 17.3 "
+      + "--safe-low 45 --safe-high 55 --every 24 --csv"
+  )
+  expect result.exit_code == 0
+  (result.stdout.lines()[1..] + result.stderr.lines()[..1]).map(line => "{line}")
+}
+
+test "gel that holds twice its weight is simulated as it's given" with scenarios {
+  with_files(() => {
+    expect results_for("hours,rh\n0,50\n24,60\n48,60\n", "rh,water\n0,0\n100,2\n") == [
+      "0.000,50.00,50.00,50.00,50.00,50.00,50.00",
+      "24.000,50.55,50.00,50.55,60.00,50.00,60.00",
+      "48.000,51.29,50.55,51.29,60.00,60.00,60.00",
+      "The case stays within the safe range of 45 to 55 % RH.",
+    ]
+  })
+}
+
+test "a spike between blank rows reaches the case" with scenarios {
+  with_files(() => {
+    expect results_for(
+      ",,\nhours,rh,note\n0,50,\n30,50,\n \t\n31,95,doors open\n\"\",\" \",,,\n32,50,\n48,50,\n",
+      ",\nrh,water\n0,0\n , \n50,0.265\n100,0.355\n,,,\n",
+    )
+      == [
+        "0.000,50.00,50.00,50.00,50.00,50.00,50.00",
+        "24.000,50.00,50.00,50.00,50.00,50.00,50.00",
+        "48.000,50.66,50.00,52.59,50.00,50.00,95.00",
+        "The case stays within the safe range of 45 to 55 % RH.",
+      ]
+  })
+}
+
 test "a number that's out of range is refused" with scenarios {
   (option, value) = each(
     ("--volume", "0"),

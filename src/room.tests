@@ -20,6 +20,32 @@ test "every bad cell is named, and blank rows are counted" {
   ]
 }
 
+test "a spreadsheet's blank rows are skipped, wherever they are" {
+  file = each(
+    "hours,rh\r\n0,50\r\n24,60\r\n,\r\n,\r\n",
+    ",,\nhours,rh,note\n0,50,\n \t\n\"\",\" \",,,\n24,60,doors open\n",
+    "\u{feff}\"\"\nhours,rh\n0,50\n24,60\n , ",
+  )
+  expect parse(file).points == curve_of([(0.0, 50.0), (24.0, 60.0)]).points
+}
+
+test "blank rows are neither headings nor readings" {
+  expect refusal(",\n \n") == ["the first row must have the headings hours and rh"]
+  expect refusal("hours,rh\n0,50\n,\n") == ["there must be at least two rows of numbers"]
+}
+
+test "an hour with no humidity isn't skipped" {
+  expect refusal("hours,rh\n0,50\n,\n24,\n48,60\n") == ["row 4: rh must be a number from 0 to 100"]
+}
+
+test "a row with anything written in it isn't skipped, even in an ignored column" {
+  note = each("battery flat", `","`, `""""`, "\"\n\"", "\u{c}", "\u{a0}", "\u{0}")
+  expect refusal("hours,rh,note\n0,50,\n,,\n,,{note}\n48,60,\n")
+    == ["row 4: hours must be a number", "row 4: rh must be a number from 0 to 100"]
+  expect refusal("hours,rh\n0,50\n,,\n,,{note}\n48,60\n")
+    == ["a row has a different number of cells than the header, on line 4"]
+}
+
 test "time has to move forward" {
   expect refusal("hours,rh\n0,50\n0,60\n5,50\n4,50\n") == [
     "rows 2 and 3: hours must rise, but goes from 0 to 0",

@@ -2,7 +2,7 @@
 import csv
 import ./curve { Curve, Point }
 
-// `number` is what a spreadsheet shows beside the row, so the header is row 1.
+// `number` is what a spreadsheet shows beside the row, so blank rows count.
 pub data Row { number: Int, point: Point }
 
 // Why a file can't be used, as one message for each fault.
@@ -36,12 +36,13 @@ pub fn read(file: [u8], x: Column, y: Column) -> List<Row> {
 
 fn read_csv(text: Str, x: Column, y: Column) -> List<Row> {
   var reader = csv.reader(text, ',')
-  headings = if reader.next() { reader.row.map(name => name.trim().lower_ascii()) } else { [] }
+  has_headings = next_written_row(edit reader)
+  headings = if has_headings { reader.row.map(name => name.trim().lower_ascii()) } else { [] }
   (some(x_at), some(y_at)) = (find_column(headings, x), find_column(headings, y))
     else fail Refusal { reasons: ["the first row must have the headings {x.name} and {y.name}"] }
 
   var rows = List<Row>(), reasons = List<Text>()
-  while reader.next() {
+  while next_written_row(edit reader) {
     // A decimal comma, for one, would put a row's numbers under the wrong headings.
     if reader.row.size != headings.size {
       fail csv.ParseError { line: reader.line, kind: :wrong_cell_count }
@@ -56,6 +57,29 @@ fn read_csv(text: Str, x: Column, y: Column) -> List<Row> {
 
   if not reasons.is_empty() { fail Refusal { reasons } }
   rows
+}
+
+// Returns false if only blank rows are left.
+fn next_written_row(edit reader: csv.Reader) -> Bool {
+  // It never stops on a blank row, and never goes past one that has anything written in it.
+  claim if succeeds and result { has_writing(reader.row) }
+  claim if succeeds {
+    every csv.Reader.next(reached) returned is_row {
+      if is_row and has_writing(reached.row) { result and identical(reader, reached) }
+    }
+  }
+
+  while reader.next() {
+    if not reader.row.all(cell => cell.bytes.all(byte => byte is ' ' | '\t')) { return true }
+  }
+
+  false
+}
+
+spec fn has_writing(row: [Text]) -> Bool {
+  any cell in row {
+    any byte in cell.bytes { byte != ' ' and byte != '\t' }
+  }
 }
 
 fn find_column(headings: [Text], column: Column) -> Int? {
