@@ -72,6 +72,13 @@ test "another encoding can't pass for a number" {
     == ["it isn't plain text, so save it as CSV in UTF-8"]
 }
 
+test "blank rows above the headings don't hide that a file isn't plain text" {
+  blank = each("\n", "\r\n", ",\n", "\" \"\n\n")
+  utf16 = "{blank}hours,rh\n0,50\n1,50\n".bytes.flat_map(byte => [byte, 0])
+  file = each(concat([[u8(0xff), 0xfe], utf16]), utf16, concat([blank, "PK\u{0}\"\n"]))
+  expect refusal(file) == ["it isn't plain text, so save it as CSV in UTF-8"]
+}
+
 test "a damaged file is read or refused, without a crash" (position: u8, byte: u8) {
   var bytes = copy "hours,rh\n0,50\n\"1.5\",6e1\n".bytes
   bytes[Int(position) % bytes.size] = byte
