@@ -1,0 +1,70 @@
+import ./isotherm
+import ./room
+
+type Space = space | tab
+
+data BlankCell { spaces: List<Space>, is_quoted: Bool }
+
+// With no cells, it's an empty line.
+data BlankRow { position: u8, cells: List<BlankCell>, has_cr: Bool }
+
+fn BlankRow.line(self) -> Text {
+  cells = @cells.map(cell => {
+    quote = if cell.is_quoted { "\"" } else { "" }
+    quote + cell.spaces.map(kind => if kind is :tab { "\t" } else { " " }).join("") + quote
+  })
+
+  cells.join(",") + if @has_cr { "\r\n" } else { "\n" }
+}
+
+// Each is read both as a room and as an isotherm. Between them, they have every kind of fault.
+const samples = [
+  "hours,rh,water,note\n0,20,0.1,\n1,50,0.2,a\n2,80,0.3,",
+  "hours,rh,water,note\n0,,0.1,\n,,,battery flat\nnoon,80,26.5,",
+  "hours,rh,water\n1,50,0.1\n0,20,0.2\n0,20,0.3",
+  "hours,rh,water\n0,20,0.3\n1,50,0.2\n2,80,0.1",
+  "hours,rh,water\n0,20,0.1\n1,50",
+  "hours,rh,water\n0,20,0.1\n1,5\"0,0.2",
+  "hours,rh,water\n0,20,0.1",
+  "hours,rh,water,rh\n0,20,0.1,20",
+  "hours,rh,water,\u{0}\n0,20,0.1,\n1,50,0.2,",
+  "a title\nhours,rh,water\n0,20,0.1\n1,50,0.2",
+  "",
+]
+
+// Returns the points or the reasons for a refusal, first as a room and then as an isotherm.
+fn outcomes(file: Str) -> List<Text> {
+  (["{room.parse(file).points}"] catch e { e.reasons })
+    + (["{isotherm.parse(file).curve.points}"] catch e { e.reasons })
+}
+
+fn renumbered(message: Str, numbers: [Int]) -> Text {
+  words = message.replace(":", " :").split(' ').map(word => "{word}")
+  var changed = copy words
+  for i in 1..words.size {
+    if words[i - 1] is "row" | "rows" | "and" | "line" and words[i].to_int() is some(number) {
+      changed[i] = "{numbers[number - 1]}"
+    }
+  }
+
+  changed.join(" ").replace(" :", ":")
+}
+
+test "blank rows change nothing but the numbers in messages" (blanks: List<BlankRow>) {
+  for sample in samples {
+    lines = sample.lines()
+    var padded = List<Text>(), numbers = List<Int>()
+    for at in 0..=lines.size {
+      for blank in blanks {
+        if Int(blank.position) % (lines.size + 1) == at { padded.push(blank.line()) }
+      }
+
+      if lines.get(at) is some(line) {
+        padded.push("{line}\n")
+        numbers.push(padded.size)
+      }
+    }
+
+    expect outcomes(padded.join("")) == outcomes(sample).map(text => renumbered(text, numbers))
+  }
+}
