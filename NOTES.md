@@ -27,6 +27,8 @@
 - A `water` cell that isn't from 0 to 2 is a bad cell. No value is ever converted from percent.
 - A row is blank if all its cells are empty or hold only spaces and tabs. Any other character counts
   as written, even a no-break space or a line break inside quotes.
+- A file with a zero byte in its line of headings, such as a workbook or UTF-16, is refused as not
+  plain text.
 - A run that takes the case beyond the isotherm's rows is rejected. The room may go beyond them.
 - A run is rejected if it tries ten million steps between two readings of the room, or needs a step
   that's too short to add to the hour that it has reached. So hours since 1970 may be rejected with

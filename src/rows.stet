@@ -17,6 +17,9 @@ pub table Column | low: F64        | high: F64       | expected: Str {
   water          | 0.0             | 2.0             | expected_water
 }
 
+// This has a byte-order mark, which would pass for a line of headings with no zero byte in it.
+const utf16_empty_first_line: [u8] = [0xff, 0xfe, '\n', 0]
+
 // Columns are found by their headings, and any others are ignored. Numbers and our headings are
 // ASCII, so the encoding of the rest doesn't matter.
 pub fn read(file: [u8], x: Column, y: Column) -> List<Row> {
@@ -27,11 +30,20 @@ pub fn read(file: [u8], x: Column, y: Column) -> List<Row> {
   }
 
   // A workbook or UTF-16 would otherwise be refused with a puzzling complaint about its CSV.
-  if file.cut('\n').0.has(0) {
+  text = file.utf8_lossy()
+  if heading_line(text).has(0) or file.starts_with(utf16_empty_first_line) {
     fail Refusal { reasons: ["it isn't plain text, so save it as CSV in UTF-8"] }
   }
 
-  read_csv(file.utf8_lossy(), x, y) catch csv.ParseError(e) { fail Refusal { reasons: ["{e}"] } }
+  read_csv(text, x, y) catch csv.ParseError(e) { fail Refusal { reasons: ["{e}"] } }
+}
+
+// Returns the line on which the first written row starts, even if that row isn't valid CSV.
+fn heading_line(text: Str) -> Str {
+  var reader = csv.reader(text, ',')
+  has_headings = next_written_row(edit reader) catch csv.ParseError(_) { true }
+  if not has_headings { return "" }
+  text.split('\n').get(reader.line - 1) else panic("a row starts on one of the text's lines")
 }
 
 fn read_csv(text: Str, x: Column, y: Column) -> List<Row> {
