@@ -207,6 +207,19 @@ test "gel that holds twice its weight is simulated as it's given" with scenarios
   })
 }
 
+test "a record that ends with blank rows gets its results" with scenarios {
+  with_files(() => {
+    record = "hours,rh\r\n0,50\r\n24,60\r\n48,60\r\n,\r\n,\r\n"
+    results = results_for(record, "rh,water\n0,0\n50,0.265\n100,0.355\n")
+    expect results[..3] == [
+      "0.000,50.00,50.00,50.00,50.00,50.00,50.00",
+      "24.000,53.08,50.00,53.08,60.00,50.00,60.00",
+      "48.000,56.21,53.08,56.21,60.00,60.00,60.00",
+    ]
+    expect results[3].starts_with("The case first goes above")
+  })
+}
+
 test "a spike between blank rows reaches the case" with scenarios {
   with_files(() => {
     expect results_for(
