@@ -6,10 +6,10 @@
    leaked in, within the tolerance.
 3. No step passes over a reading of the room, so even the briefest spike reaches the case.
 4. The humidity that I'm shown is the model's, to 0.01 % RH, however fast or slow the gel is.
-5. I'm never told that the case stayed safe when it didn't, and the time I'm given is the first. That's
-   of the computed humidity, which counts as outside when it's more than 0.0001 % RH past a limit.
-   So it can't settle a case that comes within 0.01 % RH of a limit, and the time of an exit is less
-   sure the more slowly the case gets there.
+5. I'm never told that the case stayed safe when it didn't, and the time I'm given is the first.
+   That's of the computed humidity, which counts as outside when it's more than 0.0001 % RH past a
+   limit. So it can't settle a case that comes within 0.01 % RH of a limit, and the time of an exit
+   is less sure the more slowly the case gets there.
 6. No result rests on a guess about the gel beyond my isotherm's rows.
 7. I never get results from an isotherm with more than 2 grams of water per gram of gel in any row.
 8. Adding blank rows to either file changes nothing but the row and line numbers in messages.
