@@ -1,5 +1,9 @@
 # Notes
 
+## Open questions
+- Should a search with `--exchange 0` be rejected if its gel starts beyond the isotherm's rows? For
+  now it isn't, just as a plain run isn't: such gel takes no part, so nothing rests on the isotherm.
+
 ## Rules that must always hold
 1. An isotherm that decreases anywhere is refused, and every pair of rows where it does is named.
 2. I never see results from a run that made or lost water: what the air and the gel gained is what
@@ -14,6 +18,10 @@
 7. I never get results from an isotherm with more than 2 grams of water per gram of gel in any row.
 8. Adding blank rows to either file changes nothing but the row and line numbers in messages.
 9. A row with anything written in it is never skipped.
+10. The order is safe: a plain run with its grams and conditioning stays within the range, with the
+    same table and summary.
+11. No fewer packs, from 1 up, at any conditioning that I listed, would have been enough.
+12. No line of a search rests on lost water, or on a guess beyond my isotherm's rows.
 
 ## Other rules
 - The air and the gel start in equilibrium with each other, at the room's first reading, unless the
@@ -29,7 +37,8 @@
   as written, even a no-break space or a line break inside quotes.
 - A file with a zero byte in its line of headings, such as a workbook or UTF-16, is refused as not
   plain text.
-- A run that takes the case beyond the isotherm's rows is rejected. The room may go beyond them.
+- A run that takes the case beyond the isotherm's rows is rejected, unless it's a search's trial that
+  has left the safe range by then. The room may go beyond them.
 - A run is rejected if it tries ten million steps between two readings of the room, or needs a step
   that's too short to add to the hour that it has reached. So hours since 1970 may be rejected with
   gel that starts out of equilibrium, from about 100,000 exchanges an hour.
@@ -38,3 +47,12 @@
 - `--every` is at least 0.001 hours, since that's how finely times are printed.
 - A row of the table that would print with the same time as the one before it, or as the last, is
   merged into a later row. The first and last rows are always printed.
+- A trial that leaves the safe range and the isotherm's rows at the same moment is just not enough.
+  But gel that starts beyond the rows rejects the search, even if the case starts outside the range.
+- A rejected search names its first rejected trial, by the list's order and then by packs. Trials with
+  more packs than their conditioning needs don't count, but a conditioning that isn't ordered does.
+- The trial that lasts longest is chosen by its hours from the record's start, rounded to 0.001, and
+  then by fewer packs.
+- Of conditionings that need equally few packs, the order has the one whose closest approach to a
+  safe limit, rounded to 0.01 % RH, is farthest, and then the first listed.
+- Conditionings are compared as numbers, so `50,50.0` is a repeat. The list can't have spaces.
