@@ -13,6 +13,17 @@ pub spec fn is_outside(rh: F64, range: Range) -> Bool {
   rh < range.low - 0.0001 or rh > range.high + 0.0001
 }
 
+pub fn is_past(rh: F64, range: Range) -> Bool {
+  claim result == is_outside(rh, range)
+
+  rh < range.low - margin or rh > range.high + margin
+}
+
+// Starting outside comes before leaving, even if that takes less time than the clock can count.
+pub fn Excursion.is_before(self, other: Excursion) -> Bool {
+  @hours < other.hours or @is_from_start and not other.is_from_start
+}
+
 // Whether this is how the history gets to the point at a position, which is outside the range.
 spec fn Excursion.leads_to(self, history: Curve, at: Int, range: Range) -> Bool {
   outside = history.points.get(at) else return false
@@ -45,7 +56,7 @@ pub fn first(history: Curve, range: Range) -> Excursion? {
   }
 
   (low, high) = (range.low - margin, range.high + margin)
-  at = try history.points.find_where(point => point.y < low or point.y > high)
+  at = try history.points.find_where(point => is_past(point.y, range))
   outside = history.points[at]
   (side, limit) = if outside.y < low { (Side.below, low) } else { (Side.above, high) }
   if at == 0 {

@@ -51,7 +51,7 @@ claim never uses Stdout except [io.with_stdout, cli.read, cli.report]
 
 fn run(options: Options) {
   // The run is of the user's own case and files.
-  claim before simulation.simulate(case, history, _) {
+  claim before simulation.simulate(case, history, _, _) {
     case.volume == options.volume
       and case.saturation == options.saturation
       and case.leak_per_day == options.leak
@@ -70,21 +70,23 @@ fn run(options: Options) {
   }
 
   // It starts from any humidity that the user gave.
-  claim before simulation.simulate(_, _, start) {
+  claim before simulation.simulate(_, _, start, _) {
     (if options.air_rh is some(rh) { start.air_rh == rh })
       and if options.gel_rh is some(rh) { start.gel_rh == rh }
   }
 
   // The table and the verdict are that run's, and the verdict is about the user's range.
   claim before timeline.write(shown, room_shown, _, _, _) {
-    any simulation.simulate(_, history, _) returned finished {
-      identical(shown, finished.humidity) and identical(room_shown, history)
+    any simulation.simulate(_, history, _, while_in) returned finished {
+      while_in is none and identical(shown, finished.humidity) and identical(room_shown, history)
     }
   }
 
   claim before summary.of_run(judged, safe) {
     safe == Range { low: options.safe_low, high: options.safe_high }
-      and any simulation.simulate(_, _, _) returned finished { identical(judged, finished) }
+      and any simulation.simulate(_, _, _, while_in) returned finished {
+        while_in is none and identical(judged, finished)
+      }
   }
 
   // A run isn't finished until its table and its summary have been written.

@@ -1,6 +1,6 @@
 // Runs a case through the room's whole history.
 import ./balance { Balance, is_conserved }
-import ./curve { Curve, Point, y_between }
+import ./curve { Curve, Point, Range, y_between }
 import ./excursion { Excursion }
 import ./model { Case, State }
 import ./stepping
@@ -45,18 +45,22 @@ pub type Run {
     leaked: @balance.leaked,
   })
 
-pub fn simulate(case: Case, room: Curve, start: Start) -> Run {
+// With `while_in`, the run is over once the case is outside that range, and what would have come
+// later can't reject it. Until then, its steps are the same as without.
+pub fn simulate(case: Case, room: Curve, start: Start, while_in: Range? = none) -> Run {
   require room.points.size >= 2
 
   claim terminates
 
   // A step ends on every reading, with its humidity, so none passes over one, and the run ends on
-  // the last.
+  // the last, unless it has left its range.
   claim if succeeds {
-    every reading in room.points { result.has_stop_on(reading) }
+    every reading in room.points {
+      result.has_stop_on(reading) or result.has_left(while_in) and result.hours() < reading.x
+    }
   }
 
-  claim if succeeds { result.hours() == room.last().x }
+  claim if succeeds { result.hours() == room.last().x or result.has_left(while_in) }
 
   // Each stop comes from the one before by a step that passed its error estimate, and was given the
   // room's humidity at both. That's the reading's own on a reading, and on the line between two
@@ -75,13 +79,18 @@ pub fn simulate(case: Case, room: Curve, start: Start) -> Run {
   }
 
   claim if succeeds { result.conserves_water(case) }
-  claim if succeeds { result.reports_its_balance(case) and result.balance.holds() }
+  claim if succeeds { result.reports_its_balance(case) }
+  claim if succeeds {
+    result.balance.holds() or result.has_left(while_in) and result.stops.size == 1
+  }
 
-  // No result depends on what the gel does beyond the isotherm's rows.
+  // No result depends on what the gel does beyond the isotherm's rows: the case is only ever there
+  // once it has left its range.
   claim if succeeds and case.gel_grams > 0.0 and case.exchange_per_hour > 0.0 {
     case.isotherm.curve.first().x <= start.gel_rh <= case.isotherm.curve.last().x
       and every point in result.humidity.points {
         not excursion.is_outside(point.y, case.isotherm.coverage())
+          or result.exit(while_in) is some(left) and not point.x < left.hours
       }
   }
 
@@ -105,10 +114,14 @@ pub fn simulate(case: Case, room: Curve, start: Start) -> Run {
   }
 
   for i in 1..room.points.size {
-    // Each pass begins on one reading, and ends on the next.
+    // Each pass begins on one reading, and ends on the next unless the case leaves its range.
     invariant run.hours() == room.points[i - 1].x
-    invariant every j in 0..i { run.has_stop_on(room.points[j]) }
-    invariant i == 1 or run.balance.holds()
+      or run.has_left(while_in) and run.hours() < room.points[i - 1].x
+    invariant every j in 0..i {
+      run.has_stop_on(room.points[j]) or j == i - 1 and run.hours() < room.points[j].x
+    }
+
+    invariant if i == 1 { run.stops.size == 1 } else { run.balance.holds() }
     invariant identical(run.stops[0], Stop {
       hours: room.first().x,
       room_rh: room.first().y,
@@ -120,10 +133,13 @@ pub fn simulate(case: Case, room: Curve, start: Start) -> Run {
     invariant run.conserves_water(case) and run.reports_its_balance(case)
     invariant run.is_stepped(case) and run.follows(room)
 
-    run.advance(case, room.points[i - 1], room.points[i])
+    if run.has_left(while_in) { break }
+    run.advance(case, room.points[i - 1], room.points[i], while_in)
   }
 
   if case.has_active_gel() and excursion.first(run.humidity, coverage) is some(found) {
+    // One step can take the case out of both its range and the isotherm's rows.
+    if run.exit(while_in) is some(left) and not found.is_before(left) { return run }
     fail Rejection.air_off_isotherm(found)
   }
 
@@ -175,12 +191,23 @@ spec fn Run.reports_its_balance(self, case: Case) -> Bool {
 
 fn Run.hours(self) -> F64 { @humidity.last().x }
 
-// Steps from one reading of the room to the next.
-fn Run.advance(edit self, case: Case, before: Point, next: Point) {
+fn Run.has_left(self, while_in: Range?) -> Bool {
+  while_in is some(range) and excursion.is_past(@humidity.last().y, range)
+}
+
+fn Run.exit(self, while_in: Range?) -> Excursion? { excursion.first(@humidity, try while_in) }
+
+// Steps from one reading of the room to the next, or until the case has left its range.
+fn Run.advance(edit self, case: Case, before: Point, next: Point, while_in: Range?) {
   require @hours() < next.x
   proved require before.x <= @hours()
-  claim if succeeds { @hours() == next.x and @balance.holds() }
-  claim if succeeds { identical(@room_rh, next.y) }
+  proved require not @has_left(while_in)
+  claim if succeeds { @balance.holds() }
+  claim if succeeds {
+    @hours() == next.x or @has_left(while_in) and @hours() < next.x
+  }
+
+  claim if succeeds and @hours() == next.x { identical(@room_rh, next.y) }
   claim every i in (old @stops).size..@stops.size { is_between(before, next, @stops[i]) }
   claim if (old self).is_stepped(case) { @is_stepped(case) }
   claim (old @stops).is_prefix_of(@stops)
@@ -189,7 +216,7 @@ fn Run.advance(edit self, case: Case, before: Point, next: Point) {
 
   for _ in 0..max_tries_per_reading {
     @try_step(case, before, next)
-    if @hours() == next.x { return }
+    if @hours() == next.x or @has_left(while_in) { return }
   }
 
   fail Rejection.unsolvable(@hours())

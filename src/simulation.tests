@@ -93,6 +93,53 @@ test "the room may go beyond the isotherm, but the case may not" {
   panic("the run wasn't rejected")
 }
 
+fn up_to(high: F64) -> Range { Range { low: 45.0, high } }
+
+test "a run with a range has the same steps, up to the first that ends outside it" {
+  room = curve_of([(0.0, 50.0), (24.0, 70.0), (700.0, 70.0), (900.0, 50.0)])
+  whole = simulate(plain_case(), room, settled_at(50.0))
+  expect simulate(plain_case(), room, settled_at(50.0), up_to(70.0)).humidity == whole.humidity
+
+  outside = whole.humidity.points.find_where(point => point.y > 55.0001) else panic("it leaves")
+  expect simulate(plain_case(), room, settled_at(50.0), up_to(55.0)).humidity.points
+    == whole.humidity.points[..outside + 1]
+}
+
+test "a run that starts outside its range takes no step" {
+  run = simulate(
+    partly_measured(),
+    steady(50.0, 1.0),
+    Start { air_rh: 70.0, gel_rh: 50.0 },
+    up_to(55.0),
+  )
+  expect run.humidity.points == [Point { x: 0.0, y: 70.0 }]
+}
+
+test "what comes after a run has left its range can't reject it" {
+  room = curve_of([(0.0, 70.0), (1e3, 70.0), (1e308, 30.0)])
+  expect simulate(plain_case(), room, settled_at(50.0)) fails _
+  expect simulate(plain_case(), room, settled_at(50.0), up_to(55.0)).humidity.last().x < 1e3
+}
+
+// These limits are so close to the last row that a single step crosses both.
+test "the isotherm's rows only reject a run that leaves them before its range" {
+  room = steady(70.0, 1e4)
+  run = simulate(partly_measured(), room, settled_at(50.0), up_to(each(59.999999, 60.0)))
+  expect run.humidity.last().y > 60.0001
+  expect simulate(
+    partly_measured(),
+    room,
+    settled_at(50.0),
+    up_to(60.000001),
+  ) fails :air_off_isotherm(_)
+}
+
+test "a run that starts beyond the rows is rejected, though it leaves its range at once" {
+  start = Start { air_rh: 65.0 + 1e-4, gel_rh: 60.0 }
+  case = Case { ..partly_measured(), leak_per_day: 1e3 }
+  expect simulate(case, steady(90.0, 1.0), start, up_to(65.0)) fails :air_off_isotherm(_)
+}
+
 test "a case may settle on the isotherm's last row" {
   run = simulate(partly_measured(), steady(60.0, 1e6), settled_at(50.0))
   expect run.humidity.last().y.is_near(60.0, 1e-4)
