@@ -1,0 +1,76 @@
+// Finds how many packs of gel keep a case within its safe range, and which gel to order.
+import ./curve { Curve, Range }
+import ./excursion { Side }
+import ./model { Case }
+import ./simulation { Rejection, Start }
+
+pub type PackGrams = Int where 1 <= it <= 100_000, "must be from 1 to 100000"
+pub type Packs = Int where 1 <= it <= 200, "must be from 1 to 200"
+
+pub data Search {
+  pack: PackGrams,
+  max_packs: Packs,
+  conditionings: List<F64>,  // % RH
+  air_rh: F64?,              // At the start. Without it, the air starts at the conditioning.
+  safe: Range,
+}
+
+pub data Gel { packs: Packs, conditioning: F64 }
+
+pub type Outcome =
+  | stays(seen: Range)
+  | leaves(lasted: F64, side: Side)  // in hours from the record's start
+  | starts_outside
+
+pub data Trial { gel: Gel, outcome: Outcome }
+
+pub data RejectedTrial { gel: Gel, rejection: Rejection }
+
+pub fn Search.grams(self, gel: Gel) -> Int { gel.packs * @pack }
+
+pub fn Search.start(self, gel: Gel) -> Start {
+  Start { air_rh: @air_rh else gel.conditioning, gel_rh: gel.conditioning }
+}
+
+// Returns the best trial of each conditioning, in the list's order.
+pub fn Search.best_trials(self, empty: Case, room: Curve) -> List<Trial> {
+  require room.points.size >= 2
+
+  @conditionings.map(conditioning => @best_trial(empty, room, conditioning))
+}
+
+// Returns the first trial that's enough, or else the one that lasts longest. Every count is tried
+// in turn, since more gel can be worse, and a bisection could miss the few counts that work.
+fn Search.best_trial(self, empty: Case, room: Curve, conditioning: F64) -> Trial {
+  require room.points.size >= 2
+
+  var best = @trial(empty, room, Gel { packs: 1, conditioning })
+  for packs in 2..@max_packs + 1 {
+    :leaves(longest, _) = best.outcome else break
+    trial = @trial(empty, room, Gel { packs, conditioning })
+    if trial.outcome is :leaves(lasted, _) and lasted.round_to(3) <= longest.round_to(3) {
+      continue
+    }
+
+    best = trial
+  }
+
+  best
+}
+
+fn Search.trial(self, empty: Case, room: Curve, gel: Gel) -> Trial {
+  require room.points.size >= 2
+
+  case = Case { ..empty, gel_grams: F64(@grams(gel)) }
+  run = simulation.simulate(case, room, @start(gel), while_in: @safe) catch rejection {
+    fail RejectedTrial { gel, rejection }
+  }
+
+  Trial { gel, outcome: outcome_of(run.humidity, @safe) }
+}
+
+fn outcome_of(history: Curve, safe: Range) -> Outcome {
+  (start, end) = (history.first().x, history.last().x)
+  exit = excursion.first(history, safe) else return :stays(history.range(start, end))
+  if exit.is_from_start { :starts_outside } else { :leaves(exit.hours - start, exit.side) }
+}

@@ -1,0 +1,102 @@
+import ./helpers { curve_of, isotherm_of, plain_case }
+
+const safe = Range { low: 45.0, high: 55.0 }
+
+// Each 25 g of its gel holds as much as its air, and keeps up with it.
+fn quick_case() -> Case {
+  Case { ..plain_case(), gel_grams: 0.0, exchange_per_hour: 1e6 }
+}
+
+fn packs_of(pack: PackGrams, max_packs: Packs, conditionings: List<F64>) -> Search {
+  Search { pack, max_packs, conditionings, air_rh: none, safe }
+}
+
+fn steady(rh: F64, hours: F64) -> Curve { curve_of([(1000.0, rh), (1000.0 + hours, rh)]) }
+
+// From 50 % RH, n packs last for 24 (n + 1) ln 2 hours: 99.8 with five, and 116.4 with six.
+test "the fewest packs are found, up to as many as fit" {
+  [trial] = packs_of(25, each(6, 7, 200), [50.0]).best_trials(quick_case(), steady(60.0, 100.0))
+    else panic("there's one conditioning")
+  :stays(seen) = trial.outcome else panic("it's enough")
+  expect trial.gel.packs == 6 and seen.low == 50.0
+  expect seen.high.is_near(60.0 - 10.0 * (-100.0 / 24.0 / 7.0).exp(), 0.001)
+}
+
+test "if none is enough, the best is the one that lasts longest from the record's start" {
+  trial = packs_of(25, 5, [50.0]).best_trials(quick_case(), steady(40.0, 100.0))[0]
+  expect trial.gel.packs == 5
+  expect trial.outcome is :leaves(lasted, :below) and lasted.is_near(144.0 * 2.0.ln(), 0.01)
+}
+
+// In a sealed case, the gel takes the air past its limit. More gel does that sooner.
+test "the trial that lasts longest needn't have the most packs" {
+  search = Search { ..packs_of(100, 5, [70.0]), air_rh: 50.0 }
+  sealed = Case { ..plain_case(), leak_per_day: 0.0 }
+  expect search.best_trials(sealed, steady(50.0, 100.0))[0].gel.packs == 1
+}
+
+// The room floods the case in a few seconds, and each pack holds it off for a few microseconds.
+test "trials that last equally long, to 0.001 hours, go to fewer packs" {
+  (search, room) = (packs_of(1, 5, [50.0]), steady(100.0, 1.0))
+  case = Case { ..plain_case(), leak_per_day: 1000.0 }
+  :leaves(one, _) =
+    search.trial(case, room, Gel { packs: 1, conditioning: 50.0 }).outcome else panic("it leaves")
+  :leaves(five, _) =
+    search.trial(case, room, Gel { packs: 5, conditioning: 50.0 }).outcome else panic("it leaves")
+  expect one < five and search.best_trials(case, room)[0].gel.packs == 1
+}
+
+test "a count that works is found between too little and too much" {
+  search = Search { ..packs_of(400, 200, [62.0]), air_rh: 50.0 }
+  case = Case { ..plain_case(), leak_per_day: 2.0, exchange_per_hour: 0.005 }
+  room = steady(35.0, 240.0)
+  best = search.best_trials(case, room)[0]
+  expect best.gel.packs == 2 and best.outcome is :stays(_)
+  expect search.trial(case, room, Gel { packs: 100, conditioning: 62.0 }).outcome
+    is :leaves(_, :above)
+}
+
+test "the air starts at each conditioning, unless its humidity is given" {
+  (search, room) = (packs_of(1, 3, [40.0, 50.0]), steady(50.0, 1.0))
+  expect search.best_trials(plain_case(), room).map(trial => trial.outcome is :starts_outside)
+    == [true, false]
+  expect Search { ..search, air_rh: 50.0 }.best_trials(plain_case(), room)
+    .all(trial => trial.outcome is :stays(_))
+}
+
+fn measured_to(rh: F64) -> Case {
+  Case { ..quick_case(), isotherm: isotherm_of("40,0.16\n{rh},{rh * 0.004}") }
+}
+
+test "too little gel is just not enough, though the case would go beyond the rows" {
+  trial = packs_of(25, 9, [50.0]).best_trials(measured_to(each(55.0, 56.0)), steady(60.0, 100.0))[0]
+  expect trial.gel.packs == 6 and trial.outcome is :stays(_)
+}
+
+fn rejected_trial(search: Search, case: Case) -> RejectedTrial {
+  _ = search.best_trials(case, steady(60.0, 100.0)) catch rejected { return rejected }
+  panic("the search wasn't rejected")
+}
+
+test "the first rejected trial is named, though an earlier conditioning was enough" {
+  rejected = rejected_trial(packs_of(250, 9, [46.0, 53.0, 39.0]), measured_to(54.0))
+  expect rejected.gel == Gel { packs: 1, conditioning: 53.0 }
+  expect rejected.rejection is :air_off_isotherm(_)
+}
+
+test "gel that starts beyond the rows is rejected, even if the case starts outside its range" {
+  expect rejected_trial(packs_of(25, 9, [50.0, 39.0]), measured_to(56.0))
+    == RejectedTrial { gel: Gel { packs: 1, conditioning: 39.0 }, rejection: :gel_off_isotherm }
+}
+
+// Rounding loses water once there's enough gel in a tiny case.
+test "trials with more packs than are needed don't count" {
+  (search, room) = (packs_of(100_000, 200, [50.0]), steady(60.0, 100.0))
+  case = Case { ..plain_case(), volume: 1e-6 }
+  expect search.trial(case, room, Gel { packs: 200, conditioning: 50.0 }) fails RejectedTrial {
+    rejection: :unbalanced(_, _),
+    ..,
+  }
+
+  expect search.best_trials(case, room)[0].outcome is :stays(_)
+}
