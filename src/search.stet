@@ -74,3 +74,21 @@ fn outcome_of(history: Curve, safe: Range) -> Outcome {
   exit = excursion.first(history, safe) else return :stays(history.range(start, end))
   if exit.is_from_start { :starts_outside } else { :leaves(exit.hours - start, exit.side) }
 }
+
+// Of the trials that are enough, returns the gel of the one with the fewest packs. A tie goes to
+// the one that keeps farthest from the limits, and then to the first.
+pub fn order(trials: [Trial], safe: Range) -> Gel? {
+  var best: Gel? = none, best_clearance = 0.0
+  for trial in trials {
+    :stays(seen) = trial.outcome else continue
+    clearance = min(seen.low - safe.low, safe.high - seen.high).round_to(2)
+    if best is not some(gel)
+        or trial.gel.packs < gel.packs
+        or trial.gel.packs == gel.packs and clearance > best_clearance {
+      best = trial.gel
+      best_clearance = clearance
+    }
+  }
+
+  best
+}

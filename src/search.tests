@@ -1,6 +1,6 @@
 import ./helpers { curve_of, isotherm_of, plain_case }
 
-const safe = Range { low: 45.0, high: 55.0 }
+const usual = Range { low: 45.0, high: 55.0 }
 
 // Each 25 g of its gel holds as much as its air, and keeps up with it.
 fn quick_case() -> Case {
@@ -8,7 +8,7 @@ fn quick_case() -> Case {
 }
 
 fn packs_of(pack: PackGrams, max_packs: Packs, conditionings: List<F64>) -> Search {
-  Search { pack, max_packs, conditionings, air_rh: none, safe }
+  Search { pack, max_packs, conditionings, air_rh: none, safe: usual }
 }
 
 fn steady(rh: F64, hours: F64) -> Curve { curve_of([(1000.0, rh), (1000.0 + hours, rh)]) }
@@ -99,4 +99,35 @@ test "trials with more packs than are needed don't count" {
   }
 
   expect search.best_trials(case, room)[0].outcome is :stays(_)
+}
+
+// Each is a count of packs, and the lowest and highest humidity. Returns which of them is ordered.
+fn ordered(enough: [(Packs, F64, F64)]) -> F64? {
+  var trials: List<Trial> = [
+    Trial { gel: Gel { packs: 1, conditioning: 40.0 }, outcome: :starts_outside },
+    Trial { gel: Gel { packs: 1, conditioning: 54.0 }, outcome: :leaves(9.0, :above) },
+  ]
+  for at, (packs, low, high) in enough {
+    trials.push(Trial {
+      gel: Gel { packs, conditioning: F64(at) },
+      outcome: :stays(Range { low, high }),
+    })
+  }
+
+  order(trials, usual)?.conditioning
+}
+
+test "the order is enough, and has the fewest packs" {
+  expect ordered([]) is none
+  expect ordered([(3, 50.0, 50.0), (2, 45.0, 55.0), (4, 50.0, 50.0)]) == 1.0
+}
+
+test "a tie goes to the one that keeps farthest from either limit" {
+  expect ordered([(2, 46.0, 50.0), (2, 47.0, 53.0), (2, 50.0, 54.0)]) == 1.0
+  expect ordered([(2, 46.004, 50.0), (2, 46.006, 50.0)]) == 1.0
+}
+
+test "a tie to 0.01 % RH goes to the first" {
+  expect ordered([(2, 45.996, 50.0), (2, 50.0, 53.996)]) == 0.0
+  expect ordered([(2, 44.99995, 50.0), (2, 45.0, 50.0)]) == 0.0
 }

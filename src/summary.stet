@@ -1,7 +1,8 @@
-// Puts a run's conclusions, or the reason that it has none, into words.
+// Puts the conclusions of a run or a search, or the reason that it has none, into words.
 import ./curve { Range }
 import ./excursion { Excursion, is_outside }
 import ./model { Case }
+import ./search { Gel, RejectedTrial, Search, Trial }
 import ./simulation { Rejection, Run }
 import ./timeline { format_hours, format_rh }
 
@@ -36,8 +37,34 @@ fn of_excursion(found: Excursion, start_hours: F64, range: Str) -> Text {
 
   if found.is_from_start { return "The case starts {found.side} {range}." }
 
-  days = (found.hours - start_hours) / 24.0
-  "The case first goes {found.side} {range} at {hour(found.hours)}, after {days.to_fixed(1)} days."
+  lasted = found.hours - start_hours
+  "The case first goes {found.side} {range} at {hour(found.hours)}, after {days(lasted)}."
+}
+
+// A line for each conditioning's best trial, and then what to order.
+pub fn of_search(wanted: Search, trials: [Trial], order: Gel?) -> Text {
+  last = if order is some(gel) {
+    "Order {packs(gel)}, {wanted.grams(gel)} g of dry gel, conditioned to {gel.conditioning} % RH."
+  } else {
+    "Nothing that was tried keeps the case within the safe range."
+  }
+
+  (trials.map(of_trial) + [last]).join("\n")
+}
+
+fn of_trial(trial: Trial) -> Text {
+  finding = match trial.outcome {
+    :stays(seen) => "{packs(trial.gel)}, {format_rh(seen.low)} to {format_rh(seen.high)} % RH"
+    :leaves(lasted, side) =>
+      "not enough, at best {days(lasted)} with {packs(trial.gel)}, then {side}"
+    :starts_outside => "the case starts outside the safe range"
+  }
+
+  "Gel at {trial.gel.conditioning} % RH: {finding}"
+}
+
+pub fn of_rejected_trial(trial: RejectedTrial, case: Case) -> Text {
+  "with {packs(trial.gel)} at {trial.gel.conditioning} % RH, {of_rejection(trial.rejection, case)}"
 }
 
 pub fn of_rejection(rejection: Rejection, case: Case) -> Text {
@@ -56,6 +83,10 @@ pub fn of_rejection(rejection: Rejection, case: Case) -> Text {
 }
 
 fn hour(hours: F64) -> Text { "hour {format_hours(hours)}" }
+
+fn days(hours: F64) -> Text { "{(hours / 24.0).to_fixed(1)} days" }
+
+fn packs(gel: Gel) -> Text { gel.packs.with_noun("pack") }
 
 // Four significant digits, since cases run from a specimen jar to a room.
 fn grams(amount: F64) -> Text {
