@@ -1,16 +1,39 @@
 import cli
 import io
 import system
-import ./curve { Range }
+import ./curve { Curve, Range }
+import ./excursion
 import ./isotherm
 import ./model { Case, NonNegative, Positive }
 import ./room
 import ./rows { Refusal }
-import ./simulation { Start }
+import ./search { PackGrams, Packs, Search }
+import ./simulation { Run, Start }
 import ./summary
 import ./timeline { Interval }
 
 type Rh = F64 where 0.0 <= it <= 100.0, "must be from 0 to 100"
+
+data Numbers { values: List<F64> }
+
+Numbers is Shown {
+  fn text(self) -> Text { @values.map(value => "{value}").join(",") }
+}
+
+Numbers is FromText {
+  misfit = "has to be a number, or for a search a list such as 45,47.5,50"
+
+  fn read(text: Str) -> Numbers? {
+    var values = List<F64>()
+    for part in text.split(',') { values.push(try part.to_float()) }
+    Numbers { values }
+  }
+}
+
+type Conditionings = Numbers
+  where it.values.all(rh => 0.0 <= rh <= 100.0), "must be from 0 to 100",
+    it.values.size <= 10, "can't list more than ten conditionings",
+    it.values.all(rh => it.values.count(other => other == rh) == 1), "can't repeat a conditioning"
 
 // Simulates the humidity in a display case that's buffered by silica gel.
 data Options {
@@ -18,16 +41,27 @@ data Options {
   isotherm: cli.File,  // the gel's isotherm, with columns rh (%) and water (g per g of dry gel)
   volume: Positive,  // air in the case, in cubic meters
   leak: NonNegative,  // air changes per day
-  gel: NonNegative,  // grams of dry gel
+  gel: NonNegative?,  // grams of dry gel (required, except in a search)
+  pack: PackGrams?,  // search for the fewest packs that are enough, each with this much dry gel
+  max_packs: Packs?,  // how many packs fit in the case, for a search
   exchange: NonNegative,  // the gel's exchange rate, per hour
   saturation: Positive,  // grams of water per cubic meter of saturated air: 17.3 at 20 C
   safe_low: Rh,  // the lowest safe humidity
   safe_high: Rh,  // the highest safe humidity
   air_rh: Rh?,  // the air's humidity at the start (default: --gel-rh, or the room's first)
-  gel_rh: Rh?,  // the humidity that the gel is conditioned to (default: the air's)
+  // the humidity that the gel is conditioned to (default: the air's). A search needs it, and takes
+  // a list such as 45,47.5,50
+  gel_rh: Conditionings?,
   every: Interval?,  // hours between the table's rows (default: enough for about a screenful)
-  csv: Bool,  // print the table as CSV, and the summary on standard error
-} where safe_low < safe_high, "--safe-low must be below --safe-high"
+  csv: Bool,         // print the table as CSV, and the summary on standard error
+}
+  where safe_low < safe_high, "--safe-low must be below --safe-high",
+    gel is none or pack is none and max_packs is none, "--gel can't go with --pack or --max-packs",
+    (pack is none) == (max_packs is none), "--pack and --max-packs are needed together",
+    gel is not none or pack is not none, "--gel is needed, or --pack and --max-packs for a search",
+    pack is none or gel_rh is not none, "--gel-rh is needed with --pack and --max-packs",
+    pack is not none or (gel_rh?.values.size else 1) == 1,
+    "--gel-rh can only be a list with --pack and --max-packs"
 
 Options is cli.Cli {
   room as "--room CSV",
@@ -35,6 +69,8 @@ Options is cli.Cli {
   volume as "--volume M3",
   leak as "--leak PER_DAY",
   gel as "--gel GRAMS",
+  pack as "--pack GRAMS",
+  max_packs as "--max-packs N",
   exchange as "--exchange PER_HOUR",
   saturation as "--saturation G_PER_M3",
   safe_low as "--safe-low RH",
@@ -43,10 +79,25 @@ Options is cli.Cli {
   gel_rh as "--gel-rh RH"
 }
 
+fn Options.safe(self) -> Range { Range { low: @safe_low, high: @safe_high } }
+
+fn Options.search(self) -> Search? {
+  Search {
+    pack: try @pack,
+    max_packs: try @max_packs,
+    conditionings: (try @gel_rh).values,
+    air_rh: @air_rh,
+    safe: @safe(),
+  }
+}
+
 type Failure = refused(file: Text, Refusal) | rejected(reason: Text)
 
 // No results are printed without a run that passed its checks.
-claim before io.with_stdout(_) { simulation.simulate returned _ }
+claim before io.with_stdout(_) {
+  simulation.simulate returned _ or Search.best_trials returned _
+}
+
 claim never uses Stdout except [io.with_stdout, cli.read, cli.report]
 
 fn run(options: Options) {
@@ -55,7 +106,7 @@ fn run(options: Options) {
     case.volume == options.volume
       and case.saturation == options.saturation
       and case.leak_per_day == options.leak
-      and case.gel_grams == options.gel
+      and (if options.gel is some(grams) { case.gel_grams == grams })
       and case.exchange_per_hour == options.exchange
       and any isotherm.parse(_) returned table { identical(case.isotherm, table) }
       and any room.parse(_) returned readings { identical(history, readings) }
@@ -72,7 +123,7 @@ fn run(options: Options) {
   // It starts from any humidity that the user gave.
   claim before simulation.simulate(_, _, start, _) {
     (if options.air_rh is some(rh) { start.air_rh == rh })
-      and if options.gel_rh is some(rh) { start.gel_rh == rh }
+      and if options.gel_rh is some(listed) { listed.values.has(start.gel_rh) }
   }
 
   // The table and the verdict are that run's, and the verdict is about the user's range.
@@ -90,11 +141,12 @@ fn run(options: Options) {
   }
 
   // A run isn't finished until its table and its summary have been written.
+  claim if succeeds and not (options.pack is not none and search.order returned none) {
+    timeline.write returned _ and summary.of_run returned _ and io.with_stdout returned _
+  }
+
   claim if succeeds {
-    timeline.write returned _
-      and summary.of_run returned _
-      and io.with_stdout returned _
-      and if options.csv { Stderr.write returned :done }
+    if options.csv { Stderr.write returned :done } else { io.with_stdout returned _ }
   }
 
   history = room.parse(io.read(options.room.path())) catch Refusal(refusal) {
@@ -105,35 +157,69 @@ fn run(options: Options) {
     fail Failure.refused("{options.isotherm}", refusal)
   }
 
-  case = Case {
+  empty = Case {
     volume: options.volume,
     saturation: options.saturation,
     leak_per_day: options.leak,
-    gel_grams: options.gel,
+    gel_grams: 0.0,
     exchange_per_hour: options.exchange,
     isotherm: table,
   }
 
-  air_rh = options.air_rh else options.gel_rh else history.first().y
-  start = Start { air_rh, gel_rh: options.gel_rh else air_rh }
-  result = simulation.simulate(case, history, start) catch rejection {
-    fail Failure.rejected(summary.of_rejection(rejection, case))
+  if options.search() is some(wanted) { return run_search(options, wanted, empty, history) }
+
+  grams = options.gel else panic("the options have --gel if they aren't a search")
+  gel_rh = options.gel_rh?.values[0]
+  air_rh = options.air_rh else gel_rh else history.first().y
+  result = plain_run(empty, grams, history, Start { air_rh, gel_rh: gel_rh else air_rh })
+  print_run(options, result, history, "")
+}
+
+fn run_search(options: Options, wanted: Search, empty: Case, history: Curve) {
+  trials = wanted.best_trials(empty, history) catch rejected {
+    fail Failure.rejected(summary.of_rejected_trial(rejected, empty))
   }
 
-  safe = Range { low: options.safe_low, high: options.safe_high }
-  conclusions = summary.of_run(result, safe)
+  order = search.order(trials, wanted.safe)
+  findings = "{summary.of_search(wanted, trials, order)}\n"
+  gel = order else {
+    if options.csv { write_stderr(findings) } else { io.with_stdout(add => add(findings)) }
+    return
+  }
+
+  // The order is run again as a plain run, so that its table and summary can't differ from one's.
+  result = plain_run(empty, F64(wanted.grams(gel)), history, wanted.start(gel))
+  if excursion.first(result.humidity, wanted.safe) is not none {
+    panic("a trial takes the same steps as a plain run")
+  }
+
+  print_run(options, result, history, findings)
+}
+
+fn plain_run(empty: Case, gel_grams: NonNegative, history: Curve, start: Start) -> Run {
+  case = Case { ..empty, gel_grams }
+  simulation.simulate(case, history, start) catch rejection {
+    fail Failure.rejected(summary.of_rejection(rejection, case))
+  }
+}
+
+// A search's findings go directly above the verdict.
+fn print_run(options: Options, result: Run, history: Curve, findings: Str) {
+  conclusions = "{findings}{summary.of_run(result, options.safe())}\n"
   every = options.every else timeline.default_interval(history)
   if options.csv {
     io.with_stdout(add => timeline.write(result.humidity, history, every, :csv, add))
-    if Stderr.write("{conclusions}\n") is :failed(reason) {
-      fail io.Error { path: "standard error", reason }
-    }
+    write_stderr(conclusions)
   } else {
     io.with_stdout(add => {
       timeline.write(result.humidity, history, every, :aligned, add)
-      add("\n{conclusions}\n")
+      add("\n{conclusions}")
     })
   }
+}
+
+fn write_stderr(text: Str) {
+  if Stderr.write(text) is :failed(reason) { fail io.Error { path: "standard error", reason } }
 }
 
 fn complain(message: Str) { Log.line("casehum: {system.unquoted_line(message)}") }

@@ -18,6 +18,7 @@ const usual = [
 fn casehum(options: Str) -> CommandResult {
   var line = "{options}"
   for (name, value) in usual {
+    if name == "gel" and options.contains("pack") { continue }
     if not options.contains("--{name} ") { line.add(" --{name} {value}") }
   }
 
@@ -286,5 +287,186 @@ test "with --csv, standard output has only the table" with scenarios {
     // Neither the layout nor the spacing changes the summary.
     expect result.stderr.starts_with("The case first goes above")
     expect casehum("--air-rh 50 --every 0.5").stdout.ends_with(result.stderr)
+  })
+}
+
+// Runs the case of the ticket that asked for searches, with these rows in its files.
+fn shop(room_rows: Str, isotherm_rows: Str, options: Str) -> CommandResult {
+  scenarios.write_file("logger", "hours,rh\n{room_rows}")
+  scenarios.write_file("supplier", "rh,water\n{isotherm_rows}")
+  exchange = if options.contains("--exchange") { "" } else { " --exchange 0.2" }
+  casehum(
+    "--room logger --isotherm supplier --leak 2 --saturation 17.3 --safe-low 45 --safe-high 55 "
+      + "--every 120 {options}{exchange}"
+  )
+}
+
+const damp_spell = "0,38\n24,65\n240,65"
+const flood = "0,50\n24,80\n240,80"
+const silica = "0,0\n50,0.265\n100,0.355"
+
+// Expects the table's rows, and the lines above the verdict.
+fn expect_order(result: CommandResult, table: [Str], findings: [Str]) {
+  expect result.exit_code == 0 and result.stdout.lines()[1..] == table
+  expect result.stderr.starts_with("{findings.join("\n")}\nThe case stays within")
+}
+
+test "a search orders the fewest packs that are enough" with scenarios {
+  with_files(() => {
+    expect_order(
+      shop(damp_spell, silica, "--pack 500 --max-packs 8 --gel-rh 50 --csv"),
+      [
+        "0.000,50.00,50.00,50.00,38.00,38.00,38.00",
+        "120.000,52.23,49.96,52.23,65.00,38.00,65.00",
+        "240.000,54.41,52.23,54.41,65.00,65.00,65.00",
+      ],
+      [
+        "Gel at 50 % RH: 5 packs, 49.96 to 54.41 % RH",
+        "Order 5 packs, 2500 g of dry gel, conditioned to 50 % RH.",
+      ],
+    )
+  })
+}
+
+test "a search has a line for each conditioning, in the list's order" with scenarios {
+  with_files(() => {
+    expect_order(
+      shop(damp_spell, silica, "--pack 400 --max-packs 6 --gel-rh 53,50,47.5 --csv"),
+      [
+        "0.000,47.50,47.50,47.50,38.00,38.00,38.00",
+        "120.000,49.45,47.44,49.45,65.00,38.00,65.00",
+        "240.000,53.63,49.45,53.63,65.00,65.00,65.00",
+      ],
+      [
+        "Gel at 53 % RH: not enough, at best 5.6 days with 6 packs, then above",
+        "Gel at 50 % RH: 6 packs, 49.96 to 54.56 % RH",
+        "Gel at 47.5 % RH: 3 packs, 47.44 to 53.63 % RH",
+        "Order 3 packs, 1200 g of dry gel, conditioned to 47.5 % RH.",
+      ],
+    )
+  })
+}
+
+test "of two that need one pack, the one farther from the limits is ordered" with scenarios {
+  with_files(() => {
+    result = shop(damp_spell, silica, "--pack 2100 --max-packs 2 --gel-rh 46,52,49 --csv")
+    expect result.stdout.lines()[1..] == [
+      "0.000,49.00,49.00,49.00,38.00,38.00,38.00",
+      "120.000,50.11,48.96,50.11,65.00,38.00,65.00",
+      "240.000,53.07,50.11,53.07,65.00,65.00,65.00",
+    ]
+    expect result.stderr.starts_with("Gel at 46 % RH: 1 pack, ")
+    expect result.stderr.lines()[3] == "Order 1 pack, 2100 g of dry gel, conditioned to 49 % RH."
+  })
+}
+
+test "damp gel is ordered for a dry room, though more of it would overshoot" with scenarios {
+  with_files(() => {
+    options = "--exchange 0.005 --air-rh 50 --pack 400 --max-packs 12 --gel-rh 62 --csv"
+    expect_order(
+      shop("0,35\n240,35", silica, options),
+      [
+        "0.000,50.00,50.00,50.00,35.00,35.00,35.00",
+        "120.000,47.30,47.30,50.00,35.00,35.00,35.00",
+        "240.000,45.58,45.58,47.30,35.00,35.00,35.00",
+      ],
+      [
+        "Gel at 62 % RH: 2 packs, 45.58 to 50.00 % RH",
+        "Order 2 packs, 800 g of dry gel, conditioned to 62 % RH.",
+      ],
+    )
+  })
+}
+
+test "if nothing is enough, only the findings are printed" with scenarios {
+  with_files(() => {
+    (dry_spell, options) = ("100,50\n124,30\n1060,30", "--pack 100 --max-packs 3 --gel-rh 40,50,54")
+    findings = "Gel at 40 % RH: the case starts outside the safe range\n"
+      + "Gel at 50 % RH: not enough, at best 3.1 days with 3 packs, then below\n"
+      + "Gel at 54 % RH: not enough, at best 3.8 days with 3 packs, then below\n"
+      + "Nothing that was tried keeps the case within the safe range.\n"
+    expect shop(dry_spell, silica, options) == CommandResult { stdout: findings }
+    expect shop(dry_spell, silica, "{options} --csv") == CommandResult { stderr: findings }
+  })
+}
+
+test "a trial that would leave the rows after the safe range doesn't reject the search"
+    with scenarios {
+  with_files(() => {
+    expect_order(
+      shop(flood, "40,0.22\n50,0.265\n60,0.3", "--pack 500 --max-packs 8 --gel-rh 50 --csv"),
+      [
+        "0.000,50.00,50.00,50.00,50.00,50.00,50.00",
+        "120.000,52.21,50.00,52.21,80.00,50.00,80.00",
+        "240.000,54.39,52.21,54.39,80.00,80.00,80.00",
+      ],
+      [
+        "Gel at 50 % RH: 6 packs, 50.00 to 54.39 % RH",
+        "Order 6 packs, 3000 g of dry gel, conditioned to 50 % RH.",
+      ],
+    )
+  })
+}
+
+test "a trial that leaves the rows first rejects the search, for the usual reason" with scenarios {
+  with_files(() => {
+    short = "40,0.22\n50,0.265\n53,0.276"
+    reason =
+      shop(flood, short, "--gel 250 --gel-rh 50").stderr.trim_prefix("casehum: run rejected: ")
+    expect reason.starts_with("at hour")
+    expect shop(flood, short, "--pack 250 --max-packs 6 --gel-rh 50 --csv")
+      == failure(3, "run rejected: with 1 pack at 50 % RH, {reason.trim()}")
+  })
+}
+
+test "the findings go between a plain run's table and its verdict" with scenarios {
+  with_files(() => {
+    findings = "Gel at 50 % RH: 6 packs, 49.96 to 54.56 % RH\n"
+      + "Order 6 packs, 2400 g of dry gel, conditioned to 50 % RH.\n"
+    plain = shop(damp_spell, silica, "--gel 2400 --gel-rh 50").stdout
+    expect shop(damp_spell, silica, "--pack 400 --max-packs 6 --gel-rh 50.0")
+      == CommandResult { stdout: plain.replace("\n\n", "\n\n{findings}") }
+  })
+}
+
+test "options that make neither a run nor a search are named" with scenarios {
+  searching = "--pack 5 --max-packs 8"
+  (options, message) = each(
+    ("{searching} --gel-rh 50 --gel 500", "--gel can't go with --pack or --max-packs"),
+    ("--max-packs 8 --gel 500", "--gel can't go with --pack or --max-packs"),
+    ("--pack 5 --gel-rh 50", "--pack and --max-packs are needed together"),
+    ("--max-packs 8 --gel-rh 50", "--pack and --max-packs are needed together"),
+    ("{searching} --air-rh 50", "--gel-rh is needed with --pack and --max-packs"),
+    ("--gel-rh 45,50", "--gel-rh can only be a list with --pack and --max-packs"),
+    ("{searching} --gel-rh 50,45,50.0", "--gel-rh: can't repeat a conditioning"),
+    ("{searching} --gel-rh 0,-0", "--gel-rh: can't repeat a conditioning"),
+    ("{searching} --gel-rh 50,101", "--gel-rh: must be from 0 to 100"),
+    ("{searching} --gel-rh 0,1,2,3,4,5,6,7,8,9,10", "--gel-rh: can't list more than ten"),
+    ("{searching} --gel-rh 50,", "--gel-rh has to be a number"),
+    ("{searching} --gel-rh 50,nan", "--gel-rh has to be a number"),
+    ("--pack 0 --max-packs 8 --gel-rh 50", "--pack: must be from 1 to 100000"),
+    ("--pack 100001 --max-packs 8 --gel-rh 50", "--pack: must be from 1 to 100000"),
+    ("--pack 2.5 --max-packs 8 --gel-rh 50", "--pack has to be an integer"),
+    ("--pack 5 --max-packs 0 --gel-rh 50", "--max-packs: must be from 1 to 200"),
+    ("--pack 5 --max-packs 201 --gel-rh 50", "--max-packs: must be from 1 to 200"),
+  )
+  with_files(() => {
+    result = casehum(options)
+    expect result.exit_code == 2 and result.stdout == "" and result.stderr.contains(message)
+  })
+}
+
+test "a run needs gel or packs" with scenarios {
+  with_files(() => {
+    others = usual.filter(((name, _)) => name != "gel").map(((name, value)) => "--{name} {value}")
+    expect run_command(others.join(" "))
+      == failure(2, "--gel is needed, or --pack and --max-packs for a search (see --help)")
+  })
+}
+
+test "the largest pack, count and list are accepted" with scenarios {
+  with_files(() => {
+    expect line_with("Order", "--pack 100000 --max-packs 200 --gel-rh 0,1,2,3,4,5,6,7,50,100")
+      == "Order 1 pack, 100000 g of dry gel, conditioned to 50 % RH."
   })
 }
