@@ -131,3 +131,93 @@ test "a tie to 0.01 % RH goes to the first" {
   expect ordered([(2, 45.996, 50.0), (2, 50.0, 53.996)]) == 0.0
   expect ordered([(2, 44.99995, 50.0), (2, 45.0, 50.0)]) == 0.0
 }
+
+// The rest compares a search with what conservators did without one: a plain run for every guess.
+type Near = Int where 43 <= it <= 57
+type Wide = Int where 25 <= it <= 75
+type Few = Int where 1 <= it <= 6
+
+data Setup {
+  is_slow: Bool,
+  hundreds_of_grams: Few,
+  max_packs: Few,
+  conditionings: [Near; 3],
+  air_rh: Near?,
+  readings: [Wide; 3],
+}
+
+fn Setup.search(self) -> Search {
+  conditionings = @conditionings.map(rh => F64(rh))
+  Search {
+    ..packs_of(100 * @hundreds_of_grams, @max_packs, conditionings),
+    air_rh: @air_rh.map(rh => F64(rh)),
+  }
+}
+
+fn Setup.case(self, rows: Str) -> Case {
+  Case {
+    ..plain_case(),
+    exchange_per_hour: if @is_slow { 0.005 } else { 0.2 },
+    isotherm: isotherm_of(rows),
+  }
+}
+
+fn Setup.room(self) -> Curve {
+  curve_of([(7.0, F64(@readings[0])), (31.0, F64(@readings[1])), (103.0, F64(@readings[2]))])
+}
+
+// Runs the whole record, even after the case has left its range.
+fn Setup.guess(self, rows: Str, packs: Int, rh: F64) -> Curve {
+  case = Case { ..@case(rows), gel_grams: F64(100 * @hundreds_of_grams * packs) }
+  air_rh = if @air_rh is some(given) { F64(given) } else { rh }
+  simulation.simulate(case, @room(), Start { air_rh, gel_rh: rh }).humidity
+}
+
+fn outcome_on_leaving(exit: excursion.Excursion) -> Outcome {
+  if exit.is_from_start { :starts_outside } else { :leaves(exit.hours - 7.0, exit.side) }
+}
+
+const silica = "0,0\n50,0.265\n100,0.355"
+
+test "a search finds what plain runs of every count do" (setup: Setup) {
+  trials = setup.search().best_trials(setup.case(silica), setup.room())
+  expect trials.map(trial => trial.gel.conditioning) == setup.search().conditionings
+
+  var candidates = List<(Int, F64, Int)>()
+  for at, trial in trials {
+    runs = List.filled_by(setup.max_packs, i => setup.guess(silica, i + 1, trial.gel.conditioning))
+    exits = runs.map(run => excursion.first(run, usual))
+    if exits.find_where(exit => exit is none) is some(i) {
+      seen = runs[i].range(7.0, 103.0)
+      expect trial.gel.packs == i + 1 and trial.outcome == :stays(seen)
+      candidates.push((i + 1, -(min(seen.low - 45.0, 55.0 - seen.high) * 100.0).round(), at))
+      continue
+    }
+
+    left = exits.filter_map(exit => exit)
+    i = left.find_max_by(exit => ((exit.hours - 7.0) * 1000.0).round()) else panic("there's a run")
+    expect trial.gel.packs == i + 1
+    expect trial.outcome == outcome_on_leaving(left[i])
+  }
+
+  expect order(trials, usual) == candidates.min().map(((_, _, at)) => trials[at].gel)
+}
+
+// These rows end on the safe limits, so a plain run is rejected exactly when it isn't safe.
+test "where the rows end on the limits, a trial lasts until its plain run is rejected" (
+  setup: Setup,
+) {
+  rows = "45,0.24\n50,0.265\n55,0.28"
+  gel = Gel { packs: setup.max_packs, conditioning: F64(setup.conditionings[0]) }
+  trial = setup.search().trial(setup.case(rows), setup.room(), gel) catch rejected {
+    expect rejected.rejection == :gel_off_isotherm and not 45.0 <= gel.conditioning <= 55.0
+    return
+  }
+
+  run = setup.guess(rows, gel.packs, gel.conditioning) catch :air_off_isotherm(found) {
+    expect trial.outcome == outcome_on_leaving(found)
+    return
+  }
+
+  expect trial.outcome == :stays(run.range(7.0, 103.0))
+}
