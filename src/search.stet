@@ -1,4 +1,5 @@
 // Finds how many packs of gel keep a case within its safe range, and which gel to order.
+import parallel
 import ./curve { Curve, Range }
 import ./excursion { Side }
 import ./model { Case }
@@ -32,11 +33,12 @@ pub fn Search.start(self, gel: Gel) -> Start {
   Start { air_rh: @air_rh else gel.conditioning, gel_rh: gel.conditioning }
 }
 
-// Returns the best trial of each conditioning, in the list's order.
+// Returns the best trial of each conditioning, in the list's order, or fails with the first
+// rejected trial in that order, whichever core finishes first.
 pub fn Search.best_trials(self, empty: Case, room: Curve) -> List<Trial> {
   require room.points.size >= 2
 
-  @conditionings.map(conditioning => @best_trial(empty, room, conditioning))
+  parallel.map(@conditionings, conditioning => @best_trial(empty, room, conditioning))
 }
 
 // Returns the first trial that's enough, or else the one that lasts longest. Every count is tried
