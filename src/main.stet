@@ -2,7 +2,7 @@ import cli
 import io
 import system
 import ./curve { Curve, Range }
-import ./excursion
+import ./excursion { is_outside }
 import ./isotherm
 import ./model { Case, NonNegative, Positive }
 import ./room
@@ -91,23 +91,30 @@ fn Options.search(self) -> Search? {
   }
 }
 
+spec fn Options.describes(self, case: Case) -> Bool {
+  case.volume == @volume
+    and case.saturation == @saturation
+    and case.leak_per_day == @leak
+    and case.exchange_per_hour == @exchange
+}
+
 type Failure = refused(file: Text, Refusal) | rejected(reason: Text)
 
-// No results are printed without a run that passed its checks.
-claim before io.with_stdout(_) {
-  simulation.simulate returned _ or Search.best_trials returned _
-}
+// No results are printed without a run or a search that passed its checks.
+claim before io.with_stdout(_) { plain_run returned _ or Search.best_trials returned _ }
 
 claim never uses Stdout except [io.with_stdout, cli.read, cli.report]
 
 fn run(options: Options) {
-  // The run is of the user's own case and files.
-  claim before simulation.simulate(case, history, _, _) {
-    case.volume == options.volume
-      and case.saturation == options.saturation
-      and case.leak_per_day == options.leak
-      and (if options.gel is some(grams) { case.gel_grams == grams })
-      and case.exchange_per_hour == options.exchange
+  // A run or a search is of the user's own case and files.
+  claim before plain_run(case, _, history, _) {
+    options.describes(case)
+      and any isotherm.parse(_) returned table { identical(case.isotherm, table) }
+      and any room.parse(_) returned readings { identical(history, readings) }
+  }
+
+  claim before Search.best_trials(_, case, history) {
+    options.describes(case)
       and any isotherm.parse(_) returned table { identical(case.isotherm, table) }
       and any room.parse(_) returned readings { identical(history, readings) }
   }
@@ -120,24 +127,32 @@ fn run(options: Options) {
     any io.read(path, _) returned bytes { path == options.isotherm.path() and file == bytes }
   }
 
-  // It starts from any humidity that the user gave.
-  claim before simulation.simulate(_, _, start, _) {
-    (if options.air_rh is some(rh) { start.air_rh == rh })
+  // A run has any gel and starting humidities that the user gave.
+  claim before plain_run(_, gel_grams, _, start) {
+    (if options.gel is some(given) { gel_grams == given })
+      and (if options.air_rh is some(rh) { start.air_rh == rh })
       and if options.gel_rh is some(listed) { listed.values.has(start.gel_rh) }
+  }
+
+  // A search is of the user's packs, conditionings and range.
+  claim before Search.best_trials(wanted, _, _) {
+    options.pack == wanted.pack
+      and options.max_packs == wanted.max_packs
+      and identical(options.gel_rh?.values, wanted.conditionings)
+      and identical(options.air_rh, wanted.air_rh)
+      and wanted.safe == Range { low: options.safe_low, high: options.safe_high }
   }
 
   // The table and the verdict are that run's, and the verdict is about the user's range.
   claim before timeline.write(shown, room_shown, _, _, _) {
-    any simulation.simulate(_, history, _, while_in) returned finished {
-      while_in is none and identical(shown, finished.humidity) and identical(room_shown, history)
+    any plain_run(_, _, history, _) returned finished {
+      identical(shown, finished.humidity) and identical(room_shown, history)
     }
   }
 
   claim before summary.of_run(judged, safe) {
     safe == Range { low: options.safe_low, high: options.safe_high }
-      and any simulation.simulate(_, _, _, while_in) returned finished {
-        while_in is none and identical(judged, finished)
-      }
+      and any plain_run(_, _, _, _) returned finished { identical(judged, finished) }
   }
 
   // A run isn't finished until its table and its summary have been written.
@@ -176,6 +191,26 @@ fn run(options: Options) {
 }
 
 fn run_search(options: Options, wanted: Search, empty: Case, history: Curve) {
+  // The findings are this search's, and its order is chosen from them.
+  claim before summary.of_search(described, listed, chosen) {
+    identical(described, wanted)
+      and identical(chosen, search.order(listed, wanted.safe))
+      and any Search.best_trials(_, _, _) returned found { identical(listed, found) }
+  }
+
+  // What's printed with an order is a plain run of that gel, which stays within the range.
+  claim before print_run(_, shown, _, _) {
+    (every point in shown.humidity.points { not is_outside(point.y, wanted.safe) })
+      and any summary.of_search(_, _, chosen) returned _ {
+        chosen is some(ordered) and any plain_run(_, grams, _, start) returned finished {
+          identical(shown, finished)
+            and grams == F64(ordered.packs * wanted.pack)
+            and identical(start.gel_rh, ordered.conditioning)
+            and identical(start.air_rh, wanted.air_rh else ordered.conditioning)
+        }
+      }
+  }
+
   trials = wanted.best_trials(empty, history) catch rejected {
     fail Failure.rejected(summary.of_rejected_trial(rejected, empty))
   }
@@ -197,6 +232,10 @@ fn run_search(options: Options, wanted: Search, empty: Case, history: Curve) {
 }
 
 fn plain_run(empty: Case, gel_grams: NonNegative, history: Curve, start: Start) -> Run {
+  claim if succeeds {
+    identical(result, simulation.simulate(Case { ..empty, gel_grams }, history, start))
+  }
+
   case = Case { ..empty, gel_grams }
   simulation.simulate(case, history, start) catch rejection {
     fail Failure.rejected(summary.of_rejection(rejection, case))

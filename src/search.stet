@@ -1,7 +1,7 @@
 // Finds how many packs of gel keep a case within its safe range, and which gel to order.
 import parallel
 import ./curve { Curve, Range }
-import ./excursion { Side }
+import ./excursion { Side, is_outside }
 import ./model { Case }
 import ./simulation { Rejection, Start }
 
@@ -38,6 +38,12 @@ pub fn Search.start(self, gel: Gel) -> Start {
 pub fn Search.best_trials(self, empty: Case, room: Curve) -> List<Trial> {
   require room.points.size >= 2
 
+  claim if succeeds {
+    result.size == @conditionings.size and every at, conditioning in @conditionings {
+      identical(result[at], @best_trial(empty, room, conditioning))
+    }
+  }
+
   parallel.map(@conditionings, conditioning => @best_trial(empty, room, conditioning))
 }
 
@@ -46,15 +52,43 @@ pub fn Search.best_trials(self, empty: Case, room: Curve) -> List<Trial> {
 fn Search.best_trial(self, empty: Case, room: Curve, conditioning: F64) -> Trial {
   require room.points.size >= 2
 
+  claim if succeeds {
+    identical(result.gel.conditioning, conditioning)
+      and result.gel.packs <= @max_packs
+      and identical(result, @trial(empty, room, result.gel))
+  }
+
+  // No count that would have been enough is passed over, and nor is one that's rejected.
+  claim if succeeds and result.outcome is :stays(_) {
+    every packs in 1..result.gel.packs {
+      @trial(empty, room, Gel { packs, conditioning }).outcome is :leaves(_, _)
+    }
+  }
+
+  // "Not enough" is true of every count that fits, and none of them lasts longer.
+  claim if succeeds and result.outcome is :leaves(longest, _) {
+    every packs in 1..@max_packs + 1 {
+      @trial(empty, room, Gel { packs, conditioning }).outcome is :leaves(lasted, _)
+        and not lasted.round_to(3) > longest.round_to(3)
+    }
+  }
+
   var best = @trial(empty, room, Gel { packs: 1, conditioning })
   for packs in 2..@max_packs + 1 {
-    :leaves(longest, _) = best.outcome else break
-    trial = @trial(empty, room, Gel { packs, conditioning })
-    if trial.outcome is :leaves(lasted, _) and lasted.round_to(3) <= longest.round_to(3) {
-      continue
+    invariant identical(best.gel.conditioning, conditioning) and best.gel.packs < packs
+    invariant identical(best, @trial(empty, room, best.gel))
+    invariant if best.outcome is :leaves(most, _) {
+      every fewer in 1..packs {
+        @trial(empty, room, Gel { packs: fewer, conditioning }).outcome is :leaves(hours, _)
+          and not hours.round_to(3) > most.round_to(3)
+      }
     }
 
-    best = trial
+    :leaves(longest, _) = best.outcome else break
+    trial = @trial(empty, room, Gel { packs, conditioning })
+    if trial.outcome is not :leaves(lasted, _) or lasted.round_to(3) > longest.round_to(3) {
+      best = trial
+    }
   }
 
   best
@@ -62,6 +96,19 @@ fn Search.best_trial(self, empty: Case, room: Curve, conditioning: F64) -> Trial
 
 fn Search.trial(self, empty: Case, room: Curve, gel: Gel) -> Trial {
   require room.points.size >= 2
+
+  // A trial is a run with that many packs, which passed its checks.
+  claim if succeeds {
+    filled = Case { ..empty, gel_grams: F64(gel.packs * @pack) }
+    start = Start { air_rh: @air_rh else gel.conditioning, gel_rh: gel.conditioning }
+    history = simulation.simulate(filled, room, start, @safe).humidity
+    identical(result, Trial { gel, outcome: outcome_of(history, @safe) })
+  }
+
+  // No amount of gel helps a case that starts outside.
+  claim if succeeds {
+    (result.outcome is :starts_outside) == is_outside(@air_rh else gel.conditioning, @safe)
+  }
 
   case = Case { ..empty, gel_grams: F64(@grams(gel)) }
   run = simulation.simulate(case, room, @start(gel), while_in: @safe) catch rejection {
@@ -72,6 +119,9 @@ fn Search.trial(self, empty: Case, room: Curve, gel: Gel) -> Trial {
 }
 
 fn outcome_of(history: Curve, safe: Range) -> Outcome {
+  claim (result is :stays(_)) == every point in history.points { not is_outside(point.y, safe) }
+  claim (result is :starts_outside) == is_outside(history.points[0].y, safe)
+
   (start, end) = (history.first().x, history.last().x)
   exit = excursion.first(history, safe) else return :stays(history.range(start, end))
   if exit.is_from_start { :starts_outside } else { :leaves(exit.hours - start, exit.side) }
@@ -80,6 +130,17 @@ fn outcome_of(history: Curve, safe: Range) -> Outcome {
 // Of the trials that are enough, returns the gel of the one with the fewest packs. A tie goes to
 // the one that keeps farthest from the limits, and then to the first.
 pub fn order(trials: [Trial], safe: Range) -> Gel? {
+  claim (result is not none) == any trial in trials { trial.outcome is :stays(_) }
+  claim if result is some(gel) {
+    any trial in trials { identical(trial.gel, gel) and trial.outcome is :stays(_) }
+  }
+
+  claim if result is some(gel) {
+    every trial in trials {
+      if trial.outcome is :stays(_) { gel.packs <= trial.gel.packs }
+    }
+  }
+
   var best: Gel? = none, best_clearance = 0.0
   for trial in trials {
     :stays(seen) = trial.outcome else continue

@@ -133,7 +133,11 @@ pub fn simulate(case: Case, room: Curve, start: Start, while_in: Range? = none) 
     invariant run.conserves_water(case) and run.reports_its_balance(case)
     invariant run.is_stepped(case) and run.follows(room)
 
-    if run.has_left(while_in) { break }
+    if run.has_left(while_in) {
+      prove every j in i..room.points.size { room.points[i - 1].x < room.points[j].x }
+      break
+    }
+
     run.advance(case, room.points[i - 1], room.points[i], while_in)
   }
 
