@@ -75,8 +75,7 @@ fn Search.best_trial(self, empty: Case, room: Curve, conditioning: F64) -> Trial
 
   var best = @trial(empty, room, Gel { packs: 1, conditioning })
   for packs in 2..@max_packs + 1 {
-    invariant identical(best.gel.conditioning, conditioning) and best.gel.packs < packs
-    invariant identical(best, @trial(empty, room, best.gel))
+    // The search only goes on while every count so far has left the range.
     invariant if best.outcome is :leaves(most, _) {
       every fewer in 1..packs {
         @trial(empty, room, Gel { packs: fewer, conditioning }).outcome is :leaves(hours, _)

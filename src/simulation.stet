@@ -134,6 +134,7 @@ pub fn simulate(case: Case, room: Curve, start: Start, while_in: Range? = none) 
     invariant run.is_stepped(case) and run.follows(room)
 
     if run.has_left(while_in) {
+      // The readings that are left all come after the exit.
       prove every j in i..room.points.size { room.points[i - 1].x < room.points[j].x }
       break
     }
