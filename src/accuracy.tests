@@ -3,7 +3,7 @@ import math { tau }
 import random
 import ./curve { Curve, Range }
 import ./exact
-import ./excursion
+import ./excursion { Target }
 import ./helpers { Rh, Shape, curve_of, isotherm_of, plain_case }
 import ./isotherm { Isotherm }
 import ./model { Case }
@@ -138,7 +138,7 @@ test "a case that settles on an end of its isotherm gets a result, and is safe t
     rest = time_constant * spread(edit rng, 1.0, 1.8)
     room = curve_of([(0.0, rh)] + [0.0, 1e-4, 0.01, 1.0, 100.0].map(gap => (rest + gap, rh)))
     run = simulate(case, room, Start { air_rh: 50.0, gel_rh: 50.0 })
-    expect excursion.first(run.humidity, Range { low: 40.0, high: 60.0 }) is none
+    expect excursion.first(run.humidity, Target { range: Range { low: 40.0, high: 60.0 } }) is none
   }
 }
 

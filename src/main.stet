@@ -2,7 +2,7 @@ import cli
 import io
 import system
 import ./curve { Curve, Range }
-import ./excursion { is_outside }
+import ./excursion { Target, is_outside }
 import ./isotherm
 import ./model { Case, NonNegative, Positive }
 import ./room
@@ -224,7 +224,7 @@ fn run_search(options: Options, wanted: Search, empty: Case, history: Curve) {
 
   // The order is run again as a plain run, so that its table and summary can't differ from one's.
   result = plain_run(empty, F64(wanted.grams(gel)), history, wanted.start(gel))
-  if excursion.first(result.humidity, wanted.safe) is not none {
+  if excursion.first(result.humidity, Target { range: wanted.safe }) is not none {
     panic("a trial takes the same steps as a plain run")
   }
 

@@ -1,7 +1,7 @@
 // Finds how many packs of gel keep a case within its safe range, and which gel to order.
 import parallel
 import ./curve { Curve, Range }
-import ./excursion { Side, is_outside }
+import ./excursion { Side, Target, is_outside }
 import ./model { Case }
 import ./simulation { Rejection, Start }
 
@@ -122,7 +122,8 @@ fn outcome_of(history: Curve, safe: Range) -> Outcome {
   claim (result is :starts_outside) == is_outside(history.points[0].y, safe)
 
   (start, end) = (history.first().x, history.last().x)
-  exit = excursion.first(history, safe) else return :stays(history.range(start, end))
+  exit =
+    excursion.first(history, Target { range: safe }) else return :stays(history.range(start, end))
   if exit.is_from_start { :starts_outside } else { :leaves(exit.hours - start, exit.side) }
 }
 

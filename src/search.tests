@@ -186,7 +186,7 @@ test "a search finds what plain runs of every count do" (setup: Setup) {
   var candidates = List<(Int, F64, Int)>()
   for at, trial in trials {
     runs = List.filled_by(setup.max_packs, i => setup.guess(silica, i + 1, trial.gel.conditioning))
-    exits = runs.map(run => excursion.first(run, usual))
+    exits = runs.map(run => excursion.first(run, Target { range: usual }))
     if exits.find_where(exit => exit is none) is some(i) {
       seen = runs[i].range(7.0, 103.0)
       expect trial.gel.packs == i + 1 and trial.outcome == :stays(seen)

@@ -1,7 +1,7 @@
 // Runs a case through the room's whole history.
 import ./balance { Balance, is_conserved }
 import ./curve { Curve, Point, Range, y_between }
-import ./excursion { Excursion }
+import ./excursion { Excursion, Target }
 import ./model { Case, State }
 import ./stepping
 
@@ -142,7 +142,8 @@ pub fn simulate(case: Case, room: Curve, start: Start, while_in: Range? = none) 
     run.advance(case, room.points[i - 1], room.points[i], while_in)
   }
 
-  if case.has_active_gel() and excursion.first(run.humidity, coverage) is some(found) {
+  if case.has_active_gel()
+      and excursion.first(run.humidity, Target { range: coverage }) is some(found) {
     // One step can take the case out of both its range and the isotherm's rows.
     if run.exit(while_in) is some(left) and not found.is_before(left) { return run }
     fail Rejection.air_off_isotherm(found)
@@ -200,7 +201,9 @@ fn Run.has_left(self, while_in: Range?) -> Bool {
   while_in is some(range) and excursion.is_past(@humidity.last().y, range)
 }
 
-fn Run.exit(self, while_in: Range?) -> Excursion? { excursion.first(@humidity, try while_in) }
+fn Run.exit(self, while_in: Range?) -> Excursion? {
+  excursion.first(@humidity, Target { range: try while_in })
+}
 
 // Steps from one reading of the room to the next, or until the case has left its range.
 fn Run.advance(edit self, case: Case, before: Point, next: Point, while_in: Range?) {

@@ -1,6 +1,6 @@
 // Puts the conclusions of a run or a search, or the reason that it has none, into words.
 import ./curve { Range }
-import ./excursion { Excursion, is_outside }
+import ./excursion { Excursion, Target, is_outside }
 import ./model { Case }
 import ./search { Gel, RejectedTrial, Search, Trial }
 import ./simulation { Rejection, Run }
@@ -27,7 +27,8 @@ fn verdict(run: Run, safe: Range) -> Text {
   claim result.starts_with("The case starts") == is_outside(run.humidity.points[0].y, safe)
 
   range = "the safe range of {safe.low} to {safe.high} % RH"
-  found = excursion.first(run.humidity, safe) else return "The case stays within {range}."
+  found = excursion.first(run.humidity, Target { range: safe })
+    else return "The case stays within {range}."
   of_excursion(found, run.humidity.first().x, range)
 }
 
