@@ -18,7 +18,7 @@ pub spec fn is_outside(rh: F64, range: Range) -> Bool {
   rh < range.low - 0.0001 or rh > range.high + 0.0001
 }
 
-pub fn is_past(rh: F64, range: Range) -> Bool {
+fn is_past(rh: F64, range: Range) -> Bool {
   claim result == is_outside(rh, range)
 
   rh < range.low - margin or rh > range.high + margin
@@ -50,6 +50,15 @@ pub spec fn Target.is_missed_at(self, history: Curve, point: Point) -> Bool {
 pub spec fn Target.is_met(self, history: Curve) -> Bool {
   not is_outside(@first_judged(history).y, @range)
     and every point in history.points { not @is_missed_at(history, point) }
+}
+
+// For a history that's still growing, and is looked at after each step. A step can end inside the
+// range though the settling time ran out within it, while the humidity was still outside.
+pub fn Target.is_newly_missed(self, history: Curve) -> Bool {
+  claim if result { not @is_met(history) }
+
+  (start, now) = (@first_judged(history), history.last())
+  not now.x < start.x and (is_past(start.y, @range) or is_past(now.y, @range))
 }
 
 // Starting outside comes before leaving, even if that takes less time than the clock can count.

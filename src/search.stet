@@ -100,7 +100,7 @@ fn Search.trial(self, empty: Case, room: Curve, gel: Gel) -> Trial {
   claim if succeeds {
     filled = Case { ..empty, gel_grams: F64(gel.packs * @pack) }
     start = Start { air_rh: @air_rh else gel.conditioning, gel_rh: gel.conditioning }
-    history = simulation.simulate(filled, room, start, @safe).humidity
+    history = simulation.simulate(filled, room, start, Target { range: @safe }).humidity
     identical(result, Trial { gel, outcome: outcome_of(history, @safe) })
   }
 
@@ -110,7 +110,9 @@ fn Search.trial(self, empty: Case, room: Curve, gel: Gel) -> Trial {
   }
 
   case = Case { ..empty, gel_grams: F64(@grams(gel)) }
-  run = simulation.simulate(case, room, @start(gel), while_in: @safe) catch rejection {
+  run = simulation.simulate(case, room, @start(gel), while_in: Target {
+    range: @safe,
+  }) catch rejection {
     fail RejectedTrial { gel, rejection }
   }
 

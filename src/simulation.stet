@@ -1,6 +1,6 @@
 // Runs a case through the room's whole history.
 import ./balance { Balance, is_conserved }
-import ./curve { Curve, Point, Range, y_between }
+import ./curve { Curve, Point, y_between }
 import ./excursion { Excursion, Target }
 import ./model { Case, State }
 import ./stepping
@@ -45,9 +45,9 @@ pub type Run {
     leaked: @balance.leaked,
   })
 
-// With `while_in`, the run is over once the case is outside that range, and what would have come
-// later can't reject it. Until then, its steps are the same as without.
-pub fn simulate(case: Case, room: Curve, start: Start, while_in: Range? = none) -> Run {
+// With `while_in`, the run is over once the case is outside that range with no time left to settle,
+// and what would have come later can't reject it. Until then, its steps are the same as without.
+pub fn simulate(case: Case, room: Curve, start: Start, while_in: Target? = none) -> Run {
   require room.points.size >= 2
 
   claim terminates
@@ -197,16 +197,14 @@ spec fn Run.reports_its_balance(self, case: Case) -> Bool {
 
 fn Run.hours(self) -> F64 { @humidity.last().x }
 
-fn Run.has_left(self, while_in: Range?) -> Bool {
-  while_in is some(range) and excursion.is_past(@humidity.last().y, range)
+fn Run.has_left(self, while_in: Target?) -> Bool {
+  while_in is some(target) and target.is_newly_missed(@humidity)
 }
 
-fn Run.exit(self, while_in: Range?) -> Excursion? {
-  excursion.first(@humidity, Target { range: try while_in })
-}
+fn Run.exit(self, while_in: Target?) -> Excursion? { excursion.first(@humidity, try while_in) }
 
 // Steps from one reading of the room to the next, or until the case has left its range.
-fn Run.advance(edit self, case: Case, before: Point, next: Point, while_in: Range?) {
+fn Run.advance(edit self, case: Case, before: Point, next: Point, while_in: Target?) {
   require @hours() < next.x
   proved require before.x <= @hours()
   proved require not @has_left(while_in)

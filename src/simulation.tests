@@ -1,4 +1,6 @@
+import ./curve { Range }
 import ./helpers { curve_of, isotherm_of, plain_case }
+import ./model { NonNegative }
 
 // The accuracy that README.md gives, in % RH.
 const accuracy = 0.01
@@ -93,7 +95,9 @@ test "the room may go beyond the isotherm, but the case may not" {
   panic("the run wasn't rejected")
 }
 
-fn up_to(high: F64) -> Range { Range { low: 45.0, high } }
+fn up_to(high: F64, settle_hours: NonNegative = 0.0) -> Target {
+  Target { range: Range { low: 45.0, high }, settle_hours }
+}
 
 test "a run with a range has the same steps, up to the first that ends outside it" {
   room = curve_of([(0.0, 50.0), (24.0, 70.0), (700.0, 70.0), (900.0, 50.0)])
@@ -138,6 +142,42 @@ test "a run that starts beyond the rows is rejected, though it leaves its range 
   start = Start { air_rh: 65.0 + 1e-4, gel_rh: 60.0 }
   case = Case { ..partly_measured(), leak_per_day: 1e3 }
   expect simulate(case, steady(90.0, 1.0), start, up_to(65.0)) fails :air_off_isotherm(_)
+}
+
+const damp_air = Start { air_rh: 59.0, gel_rh: 50.0 }
+
+test "a run goes on while it settles, with the same steps, until it leaves its range" {
+  room = steady(70.0, 900.0)
+  whole = simulate(plain_case(), room, damp_air).humidity.points
+  outside = whole.find_where(point => point.x > 1.0 and point.y > 55.0001) else panic("it leaves")
+  expect simulate(plain_case(), room, damp_air, up_to(55.0, 1.0)).humidity.points
+    == whole[..outside + 1]
+}
+
+test "a run that hasn't settled is over, though that step ends inside its range" {
+  room = steady(70.0, 900.0)
+  whole = simulate(plain_case(), room, damp_air).humidity.points
+  inside = whole.find_where(point => point.y <= 55.0001) else panic("it comes inside")
+  too_soon = whole[inside - 1].x + 1e-9
+  expect simulate(plain_case(), room, damp_air, up_to(55.0, too_soon)).humidity.points
+    == whole[..inside + 1]
+}
+
+test "a run that's beyond the rows while it settles is rejected, whether or not it settles" {
+  start = Start { air_rh: 65.0, gel_rh: 50.0 }
+  target = up_to(55.0, each(0.001, 1.0))
+  expect simulate(partly_measured(), steady(50.0, 2.0), start, target) fails :air_off_isotherm(_)
+}
+
+test "leaving the range and the rows together isn't rejected, in the step where settling ends" {
+  room = steady(70.0, 1e4)
+  whole = simulate(partly_measured(), room, settled_at(50.0), up_to(60.0))
+  exit = whole.exit(up_to(60.0)) else panic("it leaves")
+  step_start = whole.humidity.points[whole.humidity.points.size - 2].x
+  for percent in 0..100 {
+    target = up_to(60.0, curve.mix(step_start, exit.hours, F64(percent) / 100.0))
+    expect simulate(partly_measured(), room, settled_at(50.0), target).exit(target) == exit
+  }
 }
 
 test "a case may settle on the isotherm's last row" {
