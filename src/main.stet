@@ -87,7 +87,7 @@ fn Options.search(self) -> Search? {
     max_packs: try @max_packs,
     conditionings: (try @gel_rh).values,
     air_rh: @air_rh,
-    safe: @safe(),
+    target: Target { range: @safe() },
   }
 }
 
@@ -140,7 +140,7 @@ fn run(options: Options) {
       and options.max_packs == wanted.max_packs
       and identical(options.gel_rh?.values, wanted.conditionings)
       and identical(options.air_rh, wanted.air_rh)
-      and wanted.safe == Range { low: options.safe_low, high: options.safe_high }
+      and wanted.target.range == Range { low: options.safe_low, high: options.safe_high }
   }
 
   // The table and the verdict are that run's, and the verdict is about the user's range.
@@ -194,13 +194,13 @@ fn run_search(options: Options, wanted: Search, empty: Case, history: Curve) {
   // The findings are this search's, and its order is chosen from them.
   claim before summary.of_search(described, listed, chosen) {
     identical(described, wanted)
-      and identical(chosen, search.order(listed, wanted.safe))
+      and identical(chosen, search.order(listed, wanted.target.range))
       and any Search.best_trials(_, _, _) returned found { identical(listed, found) }
   }
 
   // What's printed with an order is a plain run of that gel, which stays within the range.
   claim before print_run(_, shown, _, _) {
-    (every point in shown.humidity.points { not is_outside(point.y, wanted.safe) })
+    (every point in shown.humidity.points { not is_outside(point.y, wanted.target.range) })
       and any summary.of_search(_, _, chosen) returned _ {
         chosen is some(ordered) and any plain_run(_, grams, _, start) returned finished {
           identical(shown, finished)
@@ -215,7 +215,7 @@ fn run_search(options: Options, wanted: Search, empty: Case, history: Curve) {
     fail Failure.rejected(summary.of_rejected_trial(rejected, empty))
   }
 
-  order = search.order(trials, wanted.safe)
+  order = search.order(trials, wanted.target.range)
   findings = "{summary.of_search(wanted, trials, order)}\n"
   gel = order else {
     if options.csv { write_stderr(findings) } else { io.with_stdout(add => add(findings)) }
@@ -224,7 +224,7 @@ fn run_search(options: Options, wanted: Search, empty: Case, history: Curve) {
 
   // The order is run again as a plain run, so that its table and summary can't differ from one's.
   result = plain_run(empty, F64(wanted.grams(gel)), history, wanted.start(gel))
-  if excursion.first(result.humidity, Target { range: wanted.safe }) is not none {
+  if excursion.first(result.humidity, wanted.target) is not none {
     panic("a trial takes the same steps as a plain run")
   }
 

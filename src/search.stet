@@ -13,7 +13,7 @@ pub data Search {
   max_packs: Packs,
   conditionings: List<F64>,  // % RH
   air_rh: F64?,              // At the start. Without it, the air starts at the conditioning.
-  safe: Range,
+  target: Target,
 }
 
 pub data Gel { packs: Packs, conditioning: F64 }
@@ -21,7 +21,8 @@ pub data Gel { packs: Packs, conditioning: F64 }
 pub type Outcome =
   | stays(seen: Range)
   | leaves(lasted: F64, side: Side)  // in hours from the record's start
-  | starts_outside
+  | starts_outside                   // with no time to settle
+  | not_settled
 
 pub data Trial { gel: Gel, outcome: Outcome }
 
@@ -47,8 +48,9 @@ pub fn Search.best_trials(self, empty: Case, room: Curve) -> List<Trial> {
   parallel.map(@conditionings, conditioning => @best_trial(empty, room, conditioning))
 }
 
-// Returns the first trial that's enough, or else the one that lasts longest. Every count is tried
-// in turn, since more gel can be worse, and a bisection could miss the few counts that work.
+// Returns the first trial that's enough, or else the one that lasts longest of any that settle.
+// Every count is tried in turn, since more gel can be worse, and a bisection could miss the few
+// counts that work.
 fn Search.best_trial(self, empty: Case, room: Curve, conditioning: F64) -> Trial {
   require room.points.size >= 2
 
@@ -61,36 +63,50 @@ fn Search.best_trial(self, empty: Case, room: Curve, conditioning: F64) -> Trial
   // No count that would have been enough is passed over, and nor is one that's rejected.
   claim if succeeds and result.outcome is :stays(_) {
     every packs in 1..result.gel.packs {
-      @trial(empty, room, Gel { packs, conditioning }).outcome is :leaves(_, _)
+      @trial(empty, room, Gel { packs, conditioning }).outcome is :leaves(_, _) | :not_settled
     }
   }
 
-  // "Not enough" is true of every count that fits, and none of them lasts longer.
+  // "Not enough" is true of every count that fits, and none that settles lasts longer.
   claim if succeeds and result.outcome is :leaves(longest, _) {
     every packs in 1..@max_packs + 1 {
-      @trial(empty, room, Gel { packs, conditioning }).outcome is :leaves(lasted, _)
-        and not lasted.round_to(3) > longest.round_to(3)
+      @trial(empty, room, Gel { packs, conditioning }).outcome.lasts_at_most(longest)
+    }
+  }
+
+  // So is "not settled in time".
+  claim if succeeds and result.outcome is :not_settled {
+    every packs in 1..@max_packs + 1 {
+      @trial(empty, room, Gel { packs, conditioning }).outcome is :not_settled
     }
   }
 
   var best = @trial(empty, room, Gel { packs: 1, conditioning })
   for packs in 2..@max_packs + 1 {
-    // The search only goes on while every count so far has left the range.
+    // The search only goes on while every count so far has left the range, or hasn't settled.
     invariant if best.outcome is :leaves(most, _) {
       every fewer in 1..packs {
-        @trial(empty, room, Gel { packs: fewer, conditioning }).outcome is :leaves(hours, _)
-          and not hours.round_to(3) > most.round_to(3)
+        @trial(empty, room, Gel { packs: fewer, conditioning }).outcome.lasts_at_most(most)
       }
     }
 
-    :leaves(longest, _) = best.outcome else break
+    if best.outcome is :stays(_) | :starts_outside { break }
     trial = @trial(empty, room, Gel { packs, conditioning })
-    if trial.outcome is not :leaves(lasted, _) or lasted.round_to(3) > longest.round_to(3) {
-      best = trial
-    }
+    if is_better(trial.outcome, best.outcome) { best = trial }
   }
 
   best
+}
+
+table is_better(outcome: Outcome, best: Outcome) -> Bool {
+  :stays(_)          | _                   => true
+  :leaves(_, _)      | :not_settled        => true
+  :leaves(lasted, _) | :leaves(longest, _) => lasted.round_to(3) > longest.round_to(3)
+  _                  | _                   => false
+}
+
+spec fn Outcome.lasts_at_most(self, hours: F64) -> Bool {
+  self is :not_settled or self is :leaves(lasted, _) and not lasted.round_to(3) > hours.round_to(3)
 }
 
 fn Search.trial(self, empty: Case, room: Curve, gel: Gel) -> Trial {
@@ -100,33 +116,35 @@ fn Search.trial(self, empty: Case, room: Curve, gel: Gel) -> Trial {
   claim if succeeds {
     filled = Case { ..empty, gel_grams: F64(gel.packs * @pack) }
     start = Start { air_rh: @air_rh else gel.conditioning, gel_rh: gel.conditioning }
-    history = simulation.simulate(filled, room, start, Target { range: @safe }).humidity
-    identical(result, Trial { gel, outcome: outcome_of(history, @safe) })
+    history = simulation.simulate(filled, room, start, @target).humidity
+    identical(result, Trial { gel, outcome: outcome_of(history, @target) })
   }
 
-  // No amount of gel helps a case that starts outside.
+  // No amount of gel helps a case that starts outside, unless it has time to settle.
   claim if succeeds {
-    (result.outcome is :starts_outside) == is_outside(@air_rh else gel.conditioning, @safe)
+    (result.outcome is :starts_outside)
+      == (@target.settle_hours == 0.0 and is_outside(@air_rh else gel.conditioning, @target.range))
   }
 
   case = Case { ..empty, gel_grams: F64(@grams(gel)) }
-  run = simulation.simulate(case, room, @start(gel), while_in: Target {
-    range: @safe,
-  }) catch rejection {
+  run = simulation.simulate(case, room, @start(gel), while_in: @target) catch rejection {
     fail RejectedTrial { gel, rejection }
   }
 
-  Trial { gel, outcome: outcome_of(run.humidity, @safe) }
+  Trial { gel, outcome: outcome_of(run.humidity, @target) }
 }
 
-fn outcome_of(history: Curve, safe: Range) -> Outcome {
-  claim (result is :stays(_)) == every point in history.points { not is_outside(point.y, safe) }
-  claim (result is :starts_outside) == is_outside(history.points[0].y, safe)
+fn outcome_of(history: Curve, target: Target) -> Outcome {
+  claim (result is :stays(_)) == target.is_met(history)
+  claim (result is :starts_outside)
+    == (target.settle_hours == 0.0 and is_outside(history.points[0].y, target.range))
+  claim (result is :not_settled)
+    == (target.settle_hours > 0.0 and is_outside(target.first_judged(history).y, target.range))
 
-  (start, end) = (history.first().x, history.last().x)
-  exit =
-    excursion.first(history, Target { range: safe }) else return :stays(history.range(start, end))
-  if exit.is_from_start { :starts_outside } else { :leaves(exit.hours - start, exit.side) }
+  exit = excursion.first(history, target)
+    else return :stays(history.range(target.first_judged(history).x, history.last().x))
+  if not exit.is_from_start { return :leaves(exit.hours - history.first().x, exit.side) }
+  if target.has_settling_time() { :not_settled } else { :starts_outside }
 }
 
 // Of the trials that are enough, returns the gel of the one with the fewest packs. A tie goes to

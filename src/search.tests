@@ -1,4 +1,5 @@
 import ./helpers { curve_of, isotherm_of, plain_case }
+import ./model { NonNegative }
 
 const usual = Range { low: 45.0, high: 55.0 }
 
@@ -8,7 +9,7 @@ fn quick_case() -> Case {
 }
 
 fn packs_of(pack: PackGrams, max_packs: Packs, conditionings: List<F64>) -> Search {
-  Search { pack, max_packs, conditionings, air_rh: none, safe: usual }
+  Search { pack, max_packs, conditionings, air_rh: none, target: Target { range: usual } }
 }
 
 fn steady(rh: F64, hours: F64) -> Curve { curve_of([(1000.0, rh), (1000.0 + hours, rh)]) }
@@ -87,6 +88,40 @@ test "the first rejected trial is named, though an earlier conditioning was enou
 test "gel that starts beyond the rows is rejected, even if the case starts outside its range" {
   expect rejected_trial(packs_of(25, 9, [50.0, 39.0]), measured_to(56.0))
     == RejectedTrial { gel: Gel { packs: 1, conditioning: 39.0 }, rejection: :gel_off_isotherm }
+}
+
+fn Search.settling(self, air_rh: F64, settle_hours: NonNegative) -> Search {
+  Search { ..self, air_rh, target: Target { range: usual, settle_hours } }
+}
+
+// In a sealed case, n packs take the air to 50 + 18 / (n + 1) % RH: 56 with two, 54.5 with three.
+test "more packs may settle where fewer don't, and the settling time is left out of what's seen" {
+  (sealed, room) = (Case { ..quick_case(), leak_per_day: 0.0 }, steady(50.0, 100.0))
+  expect packs_of(25, 2, [50.0]).settling(68.0, 1.0).best_trials(sealed, room)[0].outcome
+    == :not_settled
+
+  trial = packs_of(25, 9, [50.0]).settling(68.0, 1.0).best_trials(sealed, room)[0]
+  :stays(seen) = trial.outcome else panic("it's enough")
+  expect trial.gel.packs == 3 and seen.low.is_near(54.5, 0.001) and seen.high.is_near(54.5, 0.001)
+}
+
+// Dry gel takes the air down through the range. After an hour, it's at 60 - 40 n / (n + 1) times
+// (1 - exp(-(n + 1) / 10)) % RH: 56.4 with one pack, 53.1 with two, and 44.96 with five.
+test "the best trial is one that settled, between too few packs and too many" {
+  search = packs_of(25, 9, [20.0]).settling(60.0, 1.0)
+  case = Case { ..plain_case(), leak_per_day: 0.0, exchange_per_hour: 0.1 }
+  room = steady(50.0, 100.0)
+  expect search.trial(case, room, Gel { packs: each(1, 9), conditioning: 20.0 }).outcome
+    == :not_settled
+
+  best = search.best_trials(case, room)[0]
+  expect best.gel.packs == 2
+  expect best.outcome is :leaves(lasted, :below) and lasted.is_near((16.0 / 7.0).ln() / 0.3, 0.001)
+}
+
+test "a trial that's beyond the rows while it settles rejects the search" {
+  rejected = rejected_trial(packs_of(250, 9, [50.0]).settling(60.0, 1.0), measured_to(56.0))
+  expect rejected.gel.packs == 1 and rejected.rejection is :air_off_isotherm(_)
 }
 
 // Rounding loses water once there's enough gel in a tiny case.
@@ -180,22 +215,30 @@ fn outcome_on_leaving(exit: excursion.Excursion) -> Outcome {
 const silica = "0,0\n50,0.265\n100,0.355"
 
 test "a search finds what plain runs of every count do" (setup: Setup) {
-  trials = setup.search().best_trials(setup.case(silica), setup.room())
+  settle_hours: NonNegative = each(0.0, 0.3, 30.0)
+  target = Target { range: usual, settle_hours }
+  trials = Search { ..setup.search(), target }.best_trials(setup.case(silica), setup.room())
   expect trials.map(trial => trial.gel.conditioning) == setup.search().conditionings
 
   var candidates = List<(Int, F64, Int)>()
   for at, trial in trials {
     runs = List.filled_by(setup.max_packs, i => setup.guess(silica, i + 1, trial.gel.conditioning))
-    exits = runs.map(run => excursion.first(run, Target { range: usual }))
+    exits = runs.map(run => excursion.first(run, target))
     if exits.find_where(exit => exit is none) is some(i) {
-      seen = runs[i].range(7.0, 103.0)
+      seen = runs[i].range(7.0 + settle_hours, 103.0)
       expect trial.gel.packs == i + 1 and trial.outcome == :stays(seen)
       candidates.push((i + 1, -(min(seen.low - 45.0, 55.0 - seen.high) * 100.0).round(), at))
       continue
     }
 
     left = exits.filter_map(exit => exit)
-    i = left.find_max_by(exit => ((exit.hours - 7.0) * 1000.0).round()) else panic("there's a run")
+    if settle_hours > 0.0 and left.all(exit => exit.is_from_start) {
+      expect trial.outcome == :not_settled
+      continue
+    }
+
+    i = left.find_max_by(exit => (not exit.is_from_start, ((exit.hours - 7.0) * 1000.0).round()))
+      else panic("there's a run")
     expect trial.gel.packs == i + 1
     expect trial.outcome == outcome_on_leaving(left[i])
   }

@@ -59,6 +59,7 @@ fn of_trial(trial: Trial) -> Text {
     :leaves(lasted, side) =>
       "not enough, at best {days(lasted)} with {packs(trial.gel)}, then {side}"
     :starts_outside => "the case starts outside the safe range"
+    :not_settled => "not settled in time"
   }
 
   "Gel at {trial.gel.conditioning} % RH: {finding}"

@@ -4,7 +4,7 @@ test "a search has a line for each conditioning, and then the order" {
     max_packs: 200,
     conditionings: [47.5, 53.0, 40.0],
     air_rh: none,
-    safe: Range { low: 45.0, high: 55.0 },
+    target: Target { range: Range { low: 45.0, high: 55.0 } },
   }
 
   gel = Gel { packs: 199, conditioning: 47.5 }
