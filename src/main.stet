@@ -2,7 +2,7 @@ import cli
 import io
 import system
 import ./curve { Curve, Range }
-import ./excursion { Target, is_outside }
+import ./excursion { Target }
 import ./isotherm
 import ./model { Case, NonNegative, Positive }
 import ./room
@@ -48,6 +48,7 @@ data Options {
   saturation: Positive,  // grams of water per cubic meter of saturated air: 17.3 at 20 C
   safe_low: Rh,  // the lowest safe humidity
   safe_high: Rh,  // the highest safe humidity
+  settle: NonNegative = 0.0,  // hours from the room's first reading until the case is judged
   air_rh: Rh?,  // the air's humidity at the start (default: --gel-rh, or the room's first)
   // the humidity that the gel is conditioned to (default: the air's). A search needs it, and takes
   // a list such as 45,47.5,50
@@ -75,11 +76,17 @@ Options is cli.Cli {
   saturation as "--saturation G_PER_M3",
   safe_low as "--safe-low RH",
   safe_high as "--safe-high RH",
+  settle as "--settle HOURS",
   air_rh as "--air-rh RH",
   gel_rh as "--gel-rh RH"
 }
 
-fn Options.safe(self) -> Range { Range { low: @safe_low, high: @safe_high } }
+fn Options.target(self) -> Target {
+  claim result.range == Range { low: @safe_low, high: @safe_high }
+    and result.settle_hours == @settle
+
+  Target { range: Range { low: @safe_low, high: @safe_high }, settle_hours: @settle }
+}
 
 fn Options.search(self) -> Search? {
   Search {
@@ -87,7 +94,7 @@ fn Options.search(self) -> Search? {
     max_packs: try @max_packs,
     conditionings: (try @gel_rh).values,
     air_rh: @air_rh,
-    target: Target { range: @safe() },
+    target: @target(),
   }
 }
 
@@ -98,7 +105,10 @@ spec fn Options.describes(self, case: Case) -> Bool {
     and case.exchange_per_hour == @exchange
 }
 
-type Failure = refused(file: Text, Refusal) | rejected(reason: Text)
+type Failure =
+  | refused(file: Text, Refusal)
+  | rejected(reason: Text)
+  | settle_too_long(record_hours: F64)
 
 // No results are printed without a run or a search that passed its checks.
 claim before io.with_stdout(_) { plain_run returned _ or Search.best_trials returned _ }
@@ -134,24 +144,24 @@ fn run(options: Options) {
       and if options.gel_rh is some(listed) { listed.values.has(start.gel_rh) }
   }
 
-  // A search is of the user's packs, conditionings and range.
+  // A search is of the user's packs, conditionings, range and settling time.
   claim before Search.best_trials(wanted, _, _) {
     options.pack == wanted.pack
       and options.max_packs == wanted.max_packs
       and identical(options.gel_rh?.values, wanted.conditionings)
       and identical(options.air_rh, wanted.air_rh)
-      and wanted.target.range == Range { low: options.safe_low, high: options.safe_high }
+      and wanted.target == options.target()
   }
 
-  // The table and the verdict are that run's, and the verdict is about the user's range.
+  // The table and the verdict are that run's, and the verdict is about the user's target.
   claim before timeline.write(shown, room_shown, _, _, _) {
     any plain_run(_, _, history, _) returned finished {
       identical(shown, finished.humidity) and identical(room_shown, history)
     }
   }
 
-  claim before summary.of_run(judged, safe) {
-    safe == Range { low: options.safe_low, high: options.safe_high }
+  claim before summary.of_run(judged, target) {
+    target == options.target()
       and any plain_run(_, _, _, _) returned finished { identical(judged, finished) }
   }
 
@@ -171,6 +181,9 @@ fn run(options: Options) {
   table = isotherm.parse(io.read(options.isotherm.path())) catch Refusal(refusal) {
     fail Failure.refused("{options.isotherm}", refusal)
   }
+
+  record_hours = room.length(history)
+  if options.settle >= record_hours { fail Failure.settle_too_long(record_hours) }
 
   empty = Case {
     volume: options.volume,
@@ -198,17 +211,16 @@ fn run_search(options: Options, wanted: Search, empty: Case, history: Curve) {
       and any Search.best_trials(_, _, _) returned found { identical(listed, found) }
   }
 
-  // What's printed with an order is a plain run of that gel, which stays within the range.
+  // What's printed with an order is a plain run of that gel, which is safe once it has settled.
   claim before print_run(_, shown, _, _) {
-    (every point in shown.humidity.points { not is_outside(point.y, wanted.target.range) })
-      and any summary.of_search(_, _, chosen) returned _ {
-        chosen is some(ordered) and any plain_run(_, grams, _, start) returned finished {
-          identical(shown, finished)
-            and grams == F64(ordered.packs * wanted.pack)
-            and identical(start.gel_rh, ordered.conditioning)
-            and identical(start.air_rh, wanted.air_rh else ordered.conditioning)
-        }
+    wanted.target.is_met(shown.humidity) and any summary.of_search(_, _, chosen) returned _ {
+      chosen is some(ordered) and any plain_run(_, grams, _, start) returned finished {
+        identical(shown, finished)
+          and grams == F64(ordered.packs * wanted.pack)
+          and identical(start.gel_rh, ordered.conditioning)
+          and identical(start.air_rh, wanted.air_rh else ordered.conditioning)
       }
+    }
   }
 
   trials = wanted.best_trials(empty, history) catch rejected {
@@ -244,7 +256,7 @@ fn plain_run(empty: Case, gel_grams: NonNegative, history: Curve, start: Start) 
 
 // A search's findings go directly above the verdict.
 fn print_run(options: Options, result: Run, history: Curve, findings: Str) {
-  conclusions = "{findings}{summary.of_run(result, options.safe())}\n"
+  conclusions = "{findings}{summary.of_run(result, options.target())}\n"
   every = options.every else timeline.default_interval(history)
   if options.csv {
     io.with_stdout(add => timeline.write(result.humidity, history, every, :csv, add))
@@ -273,6 +285,12 @@ fn main() -> u8 {
       }
       io.Error(error) => {
         complain(error.unquoted())
+        return 2
+      }
+      Failure(:settle_too_long(record_hours)) => {
+        complain(
+          "--settle: must be less than the record's length in hours, which is {record_hours}"
+        )
         return 2
       }
       Failure(:rejected(reason)) => {

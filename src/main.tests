@@ -247,6 +247,10 @@ test "a number that's out of range is refused" with scenarios {
     ("--gel-rh", "-1"),
     ("--safe-low", "60"),
     ("--every", "0"),
+    ("--settle", "-1"),
+    ("--settle", "nan"),
+    ("--settle", "inf"),
+    ("--settle", "2h"),
   )
   with_files(() => {
     result = casehum("{option} {value}")
@@ -295,9 +299,10 @@ fn shop(room_rows: Str, isotherm_rows: Str, options: Str) -> CommandResult {
   scenarios.write_file("logger", "hours,rh\n{room_rows}")
   scenarios.write_file("supplier", "rh,water\n{isotherm_rows}")
   exchange = if options.contains("--exchange") { "" } else { " --exchange 0.2" }
+  every = if options.contains("--every") { "" } else { " --every 120" }
   casehum(
     "--room logger --isotherm supplier --leak 2 --saturation 17.3 --safe-low 45 --safe-high 55 "
-      + "--every 120 {options}{exchange}"
+      + "{options}{exchange}{every}"
   )
 }
 
@@ -468,5 +473,129 @@ test "the largest pack, count and list are accepted" with scenarios {
   with_files(() => {
     expect line_with("Order", "--pack 100000 --max-packs 200 --gel-rh 0,1,2,3,4,5,6,7,50,100")
       == "Order 1 pack, 100000 g of dry gel, conditioned to 50 % RH."
+  })
+}
+
+// Runs the case of the ticket that asked for a settling time, with these rows in its record.
+fn slow_gel(room_rows: Str, options: Str) -> CommandResult {
+  every = if options.contains("--every") { "" } else { " --every 24" }
+  shop(room_rows, silica, "--exchange 0.02 {options}{every}")
+}
+
+const damp_days = "0,65\n48,65"
+const dry_days = "100,30\n148,30"
+const safe_range = "the safe range of 45 to 55 % RH"
+
+// Expects the table's rows, and that only the verdict differs from that of a run with no --settle.
+fn settled_verdict(room_rows: Str, options: Str, settle: Str, table: [Str]) -> Text {
+  result = slow_gel(room_rows, "{options} --gel-rh 50 --csv --settle {settle}")
+  expect result.exit_code == 0 and result.stdout.lines()[1..] == table
+
+  plain = slow_gel(room_rows, "{options} --gel-rh 50 --csv")
+  expect result.stdout == plain.stdout and result.stderr.lines()[1..] == plain.stderr.lines()[1..]
+  result.stderr.lines()[0]
+}
+
+test "a case that starts outside is safe if it's given time to settle" with scenarios {
+  (settle, expected) =
+    each(("2", "Once settled, the case stays within"), ("0", "The case starts above"))
+  with_files(() => {
+    table = [
+      "0.000,65.00,65.00,65.00,65.00,65.00,65.00",
+      "24.000,51.79,51.45,65.00,65.00,65.00,65.00",
+      "48.000,52.25,51.79,52.25,65.00,65.00,65.00",
+    ]
+    expect settled_verdict(damp_days, "--gel 2500 --air-rh 65", settle, table)
+      == "{expected} {safe_range}."
+  })
+}
+
+test "a case that hasn't settled is reported at the record's own hour" with scenarios {
+  (settle, hour) = each(("0.25", "100.250"), ("1e-30", "100.000"))
+  with_files(() => {
+    table = [
+      "100.000,30.00,30.00,30.00,30.00,30.00,30.00",
+      "124.000,48.57,30.00,48.88,30.00,30.00,30.00",
+      "148.000,48.19,48.19,48.57,30.00,30.00,30.00",
+    ]
+    expect settled_verdict(dry_days, "--gel 1500 --air-rh 30", settle, table)
+      == "The case has not settled by hour {hour}: it is below {safe_range}."
+  })
+}
+
+test "a case that settles and then leaves has its days from the record's start" with scenarios {
+  with_files(() => {
+    table = [
+      "100.000,65.00,65.00,65.00,65.00,65.00,65.00",
+      "220.000,46.72,46.72,65.00,30.00,30.00,65.00",
+      "340.000,44.38,44.38,46.72,30.00,30.00,30.00",
+    ]
+    line =
+      settled_verdict("100,65\n124,30\n340,30", "--gel 1000 --air-rh 65 --every 120", "6", table)
+    expect line.starts_with("Once settled, the case first goes below {safe_range} at hour 306.")
+    expect line.ends_with(", after 8.6 days.")
+  })
+}
+
+test "an excursion during the settling time is in the table, but not the verdict" with scenarios {
+  with_files(() => {
+    table = [
+      "0.000,50.00,50.00,50.00,50.00,50.00,50.00",
+      "24.000,50.69,50.00,57.12,50.00,50.00,95.00",
+      "48.000,50.64,50.64,50.69,50.00,50.00,50.00",
+    ]
+    expect settled_verdict("0,50\n2,95\n6,95\n8,50\n48,50", "--gel 1000", "18", table)
+      == "Once settled, the case stays within {safe_range}."
+  })
+}
+
+test "a search orders enough packs to settle in time" with scenarios {
+  with_files(() => {
+    options = "--air-rh 65 --gel-rh 48 --settle 1 --csv"
+    plain = slow_gel(damp_days, "--gel 2000 {options}")
+    expect plain.stdout.lines()[1..] == [
+      "0.000,65.00,65.00,65.00,65.00,65.00,65.00",
+      "24.000,48.93,48.72,65.00,65.00,65.00,65.00",
+      "48.000,49.18,48.93,49.18,65.00,65.00,65.00",
+    ]
+    expect plain.stderr.starts_with("Once settled, the case stays within")
+
+    findings = "Gel at 48 % RH: 4 packs, 48.72 to 53.71 % RH\n"
+      + "Order 4 packs, 2000 g of dry gel, conditioned to 48 % RH.\n"
+    expect slow_gel(damp_days, "--pack 500 --max-packs 6 {options}")
+      == CommandResult { stdout: plain.stdout, stderr: findings + plain.stderr }
+  })
+}
+
+// Both come closest to a limit at the start, so they tie if that counts.
+test "the order's tie-break leaves out the settling time" with scenarios {
+  (settle, ordered) = each((0, 52), (6, 49))
+  with_files(() => {
+    options = "--air-rh 54.9 --pack 5000 --max-packs 1 --gel-rh 52,49 --settle {settle}"
+    expect slow_gel(damp_days, options).stdout.contains("conditioned to {ordered} % RH.")
+  })
+}
+
+test "a search says when no count settles in time" with scenarios {
+  with_files(() => {
+    options = "--air-rh 65 --pack 400 --max-packs 3 --gel-rh 47,50,54 --settle 6"
+    expect slow_gel("100,65\n1060,65", options) == CommandResult {
+      stdout: "Gel at 47 % RH: not enough, at best 10.7 days with 3 packs, then above\n"
+        + "Gel at 50 % RH: not enough, at best 3.4 days with 3 packs, then above\n"
+        + "Gel at 54 % RH: not settled in time\n"
+        + "Nothing that was tried keeps the case within the safe range.\n",
+    }
+  })
+}
+
+test "the settling time has to be shorter than the record" with scenarios {
+  gel = each("--gel 1500", "--pack 500 --max-packs 3")
+  with_files(() => {
+    options = "{gel} --air-rh 30 --gel-rh 50 --csv"
+    expect slow_gel(dry_days, "{options} --settle 47.99999999999999").exit_code == 0
+    for settle in [48, 120] {
+      expect slow_gel(dry_days, "{options} --settle {settle}")
+        == failure(2, "--settle: must be less than the record's length in hours, which is 48")
+    }
   })
 }

@@ -2,4 +2,20 @@
 import ./curve { Curve }
 import ./rows
 
+const max_printed_places = 100  // The most that to_fixed takes.
+
 pub fn parse(file: [u8]) -> Curve { rows.to_curve(rows.read(file, :hours, :rh), :hours) }
+
+// The hours from the first reading to the last, as they're written. Just subtracting would make a
+// record from hour 0.7 to 0.8 a little longer than 0.1.
+pub fn length(history: Curve) -> F64 {
+  (start, end) = (history.first().x, history.last().x)
+  places = max(decimal_places(start), decimal_places(end))
+  if places > max_printed_places or not (end - start).is_finite() { return end - start }
+  (end - start).to_fixed(places).to_float() else panic("a printed number can be read")
+}
+
+fn decimal_places(hours: F64) -> Int {
+  (_, exponent) = hours.decimal_digits() else panic("a reading's hours are finite")
+  max(-exponent, 0)
+}

@@ -84,3 +84,17 @@ test "a damaged file is read or refused, without a crash" (position: u8, byte: u
   bytes[Int(position) % bytes.size] = byte
   _ = refusal(bytes)
 }
+
+test "a record's length is that of its hours as they're written" {
+  (start, end, hours) = each(
+    ("100", "148", 48.0),
+    ("0.7", "0.8", 0.1),
+    ("0.1", "0.3", 0.2),
+    ("-0.1", "0.2", 0.3),
+    ("499000.1", "499048.35", 48.25),
+    ("0", "47.333333333333336", 47.333333333333336),
+    ("0", "5e-324", 5e-324),
+    ("-1e308", "1e308", F64.infinity()),
+  )
+  expect length(parse("hours,rh\n{start},50\n{end},50")) == hours
+}

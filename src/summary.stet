@@ -1,19 +1,18 @@
 // Puts the conclusions of a run or a search, or the reason that it has none, into words.
-import ./curve { Range }
-import ./excursion { Excursion, Target, is_outside }
+import ./excursion { Target, is_outside }
 import ./model { Case }
 import ./search { Gel, RejectedTrial, Search, Trial }
 import ./simulation { Rejection, Run }
 import ./timeline { format_hours, format_rh }
 
-pub fn of_run(run: Run, safe: Range) -> Text {
-  claim result.starts_with(verdict(run, safe))
+pub fn of_run(run: Run, target: Target) -> Text {
+  claim result.starts_with(verdict(run, target))
 
   history = run.humidity
   seen = history.range(history.first().x, history.last().x)
   water = run.balance
   """
-    {verdict(run, safe)}
+    {verdict(run, target)}
     Humidity  {format_rh(seen.low)} to {format_rh(seen.high)} % RH
     Water     leaked in {grams(water.leaked)}, air gained {grams(water.air_gain)}, gel gained {grams(water.gel_gain)}
     Balance   off by {grams(water.miss())}, within the tolerance of {grams(water.tolerance)}
@@ -21,25 +20,28 @@ pub fn of_run(run: Run, safe: Range) -> Text {
     """
 }
 
-fn verdict(run: Run, safe: Range) -> Text {
+fn verdict(run: Run, target: Target) -> Text {
   claim result.starts_with("The case stays within")
-    == every point in run.humidity.points { not is_outside(point.y, safe) }
-  claim result.starts_with("The case starts") == is_outside(run.humidity.points[0].y, safe)
+    == (target.settle_hours == 0.0
+      and every point in run.humidity.points { not is_outside(point.y, target.range) })
+  claim result.starts_with("The case starts")
+    == (target.settle_hours == 0.0 and is_outside(run.humidity.points[0].y, target.range))
+  claim result.starts_with("Once settled, the case stays within")
+    == (target.settle_hours > 0.0 and target.is_met(run.humidity))
+  claim result.starts_with("The case has not settled")
+    == (target.settle_hours > 0.0 and is_outside(target.first_judged(run.humidity).y, target.range))
 
-  range = "the safe range of {safe.low} to {safe.high} % RH"
-  found = excursion.first(run.humidity, Target { range: safe })
-    else return "The case stays within {range}."
-  of_excursion(found, run.humidity.first().x, range)
-}
-
-fn of_excursion(found: Excursion, start_hours: F64, range: Str) -> Text {
-  claim not result.starts_with("The case stays within")
-  claim result.starts_with("The case starts") == found.is_from_start
-
-  if found.is_from_start { return "The case starts {found.side} {range}." }
-
-  lasted = found.hours - start_hours
-  "The case first goes {found.side} {range} at {hour(found.hours)}, after {days(lasted)}."
+  range = "the safe range of {target.range.low} to {target.range.high} % RH"
+  subject = if target.has_settling_time() { "Once settled, the case" } else { "The case" }
+  found = excursion.first(run.humidity, target) else return "{subject} stays within {range}."
+  if not found.is_from_start {
+    lasted = found.hours - run.humidity.first().x
+    "{subject} first goes {found.side} {range} at {hour(found.hours)}, after {days(lasted)}."
+  } else if target.has_settling_time() {
+    "The case has not settled by {hour(found.hours)}: it is {found.side} {range}."
+  } else {
+    "The case starts {found.side} {range}."
+  }
 }
 
 // A line for each conditioning's best trial, and then what to order.

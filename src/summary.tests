@@ -1,3 +1,5 @@
+import ./curve { Range }
+
 test "a search has a line for each conditioning, and then the order" {
   wanted = Search {
     pack: 99_999,
