@@ -28,7 +28,12 @@ pub fn Target.has_settling_time(self) -> Bool { @settle_hours > 0.0 }
 
 // The moment that the settling time ends, which may be within a step, and the humidity then.
 pub fn Target.first_judged(self, history: Curve) -> Point {
-  claim if @settle_hours == 0.0 { identical(result, history.points[0]) }
+  // With no settling time, the whole history is judged.
+  claim if @settle_hours == 0.0 {
+    identical(result, history.points[0])
+      and every point in history.points { not point.x < result.x }
+  }
+
   claim {
     end = history.points[0].x + @settle_hours
     if end > history.points[0].x {
@@ -85,6 +90,11 @@ spec fn Excursion.leads_to(self, history: Curve, at: Int, target: Target) -> Boo
 
 pub fn first(history: Curve, target: Target) -> Excursion? {
   claim (result is none) == target.is_met(history)
+
+  // With no settling time, every point counts.
+  claim if target.settle_hours == 0.0 {
+    (result is not none) == any point in history.points { is_outside(point.y, target.range) }
+  }
 
   // The warning never comes late.
   claim if result is some(found) {

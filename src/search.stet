@@ -90,6 +90,12 @@ fn Search.best_trial(self, empty: Case, room: Curve, conditioning: F64) -> Trial
       }
     }
 
+    invariant if best.outcome is :not_settled {
+      every fewer in 1..packs {
+        @trial(empty, room, Gel { packs: fewer, conditioning }).outcome is :not_settled
+      }
+    }
+
     if best.outcome is :stays(_) | :starts_outside { break }
     trial = @trial(empty, room, Gel { packs, conditioning })
     if is_better(trial.outcome, best.outcome) { best = trial }

@@ -221,6 +221,9 @@ fn Run.advance(edit self, case: Case, before: Point, next: Point, while_in: Targ
   claim if succeeds { @reports_its_balance(case) }
 
   for _ in 0..max_tries_per_reading {
+    // So a try that takes no step can't end the loop.
+    invariant not @has_left(while_in)
+
     @try_step(case, before, next)
     if @hours() == next.x or @has_left(while_in) { return }
   }

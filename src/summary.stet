@@ -1,5 +1,5 @@
 // Puts the conclusions of a run or a search, or the reason that it has none, into words.
-import ./excursion { Target, is_outside }
+import ./excursion { Excursion, Target, is_outside }
 import ./model { Case }
 import ./search { Gel, RejectedTrial, Search, Trial }
 import ./simulation { Rejection, Run }
@@ -32,15 +32,40 @@ fn verdict(run: Run, target: Target) -> Text {
     == (target.settle_hours > 0.0 and is_outside(target.first_judged(run.humidity).y, target.range))
 
   range = "the safe range of {target.range.low} to {target.range.high} % RH"
-  subject = if target.has_settling_time() { "Once settled, the case" } else { "The case" }
-  found = excursion.first(run.humidity, target) else return "{subject} stays within {range}."
-  if not found.is_from_start {
-    lasted = found.hours - run.humidity.first().x
-    "{subject} first goes {found.side} {range} at {hour(found.hours)}, after {days(lasted)}."
-  } else if target.has_settling_time() {
-    "The case has not settled by {hour(found.hours)}: it is {found.side} {range}."
-  } else {
-    "The case starts {found.side} {range}."
+  found = excursion.first(run.humidity, target) else return all_clear(target, range)
+  of_excursion(found, run.humidity.first().x, target, range)
+}
+
+fn all_clear(target: Target, range: Str) -> Text {
+  claim result.starts_with("The case stays within") == (target.settle_hours == 0.0)
+
+  if not target.has_settling_time() { return "The case stays within {range}." }
+
+  line = "Once settled, the case stays within {range}."
+  proof first_letters_differ(line, "The case stays within")
+  line
+}
+
+proof fn first_letters_differ(line: [u8], opening: [u8]) {
+  require line.size > 0, opening.size > 0, line[0] != opening[0]
+  claim not line.starts_with(opening)
+}
+
+fn of_excursion(found: Excursion, start_hours: F64, target: Target, range: Str) -> Text {
+  claim not result.starts_with("The case stays within")
+  claim not result.starts_with("Once settled, the case stays within")
+  claim result.starts_with("The case starts")
+    == (found.is_from_start and target.settle_hours == 0.0)
+  claim result.starts_with("The case has not settled")
+    == (found.is_from_start and target.settle_hours > 0.0)
+
+  outside = "{found.side} {range}"
+  time = "at {hour(found.hours)}, after {days(found.hours - start_hours)}"
+  match (found.is_from_start, target.has_settling_time()) {
+    (true, false) => "The case starts {outside}."
+    (true, true) => "The case has not settled by {hour(found.hours)}: it is {outside}."
+    (false, false) => "The case first goes {outside} {time}."
+    (false, true) => "Once settled, the case first goes {outside} {time}."
   }
 }
 
