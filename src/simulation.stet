@@ -131,6 +131,8 @@ pub fn simulate(case: Case, room: Curve, start: Start, while_in: Target? = none)
 
     // What's claimed of the whole run holds of the stops so far.
     invariant run.conserves_water(case) and run.reports_its_balance(case)
+
+    // So does what's claimed of its steps.
     invariant run.is_stepped(case) and run.follows(room)
 
     if run.has_left(while_in) {
