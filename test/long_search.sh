@@ -32,3 +32,17 @@ for rh in 48 49 50 51 52; do
   simulate --gel $(($2 - 25)) --gel-rh $rh > plain
   expect_text plain 'first goes above'
 done
+
+# Nor is it much slower if the case is closed on damp air, and has a day to settle.
+started=$(date +%s)
+simulate --pack 25 --max-packs 100 --gel-rh 48,49,50,51,52 --air-rh 60 --settle 24.1 > found
+[ $(($(date +%s) - started)) -lt 120 ] || { echo "the search with --settle took minutes"; exit 1; }
+
+set -- $(sed -n 's/^Order .* packs, \(.*\) g of dry gel, conditioned to \(.*\) % RH\.$/\1 \2/p' found)
+simulate --gel "$1" --gel-rh "$2" --air-rh 60 --settle 24.1 > plain
+expect_text plain 'Once settled, the case stays within'
+grep -v -e '^Gel at ' -e '^Order ' found | cmp - plain
+
+# Without a settling time, only the verdict differs.
+simulate --gel "$1" --gel-rh "$2" --air-rh 60 |
+  sed 's/^The case starts above/Once settled, the case stays within/' | cmp - plain
