@@ -185,14 +185,18 @@ test "no other column changes the results" (others: List<OtherColumn>) with scen
   })
 }
 
-// Returns the table's rows for a small case with these files, and then the verdict.
-fn results_for(room_file: Str, isotherm_file: Str) -> List<Text> {
+fn small_case(room_file: Str, isotherm_file: Str, options: Str) -> CommandResult {
   scenarios.write_file("logger", room_file)
   scenarios.write_file("supplier", isotherm_file)
-  result = casehum(
-    "--room logger --isotherm supplier --leak 2 --gel 100 --exchange 0.2 --saturation 17.3 "
-      + "--safe-low 45 --safe-high 55 --every 24 --csv"
+  casehum(
+    "--room logger --isotherm supplier --leak 2 --exchange 0.2 --saturation 17.3 "
+      + "--safe-low 45 --safe-high 55 --csv {options}"
   )
+}
+
+// Returns the table's rows for a small case with these files, and then the verdict.
+fn results_for(room_file: Str, isotherm_file: Str) -> List<Text> {
+  result = small_case(room_file, isotherm_file, "--gel 100 --every 24")
   expect result.exit_code == 0
   (result.stdout.lines()[1..] + result.stderr.lines()[..1]).map(line => "{line}")
 }
@@ -233,6 +237,43 @@ test "a spike between blank rows reaches the case" with scenarios {
         "48.000,50.66,50.00,52.59,50.00,50.00,95.00",
         "The case stays within the safe range of 45 to 55 % RH.",
       ]
+  })
+}
+
+const line_break_rule =
+  "a cell runs over more than one line, so remove its line break or any ditto marks"
+
+test "ditto marks can't hide the reading that takes the case out of its range" with scenarios {
+  with_files(() => {
+    record = "hours,rh,note\n0,50,Gallery 3\n24,50,\"\n48,95,\"\n72,50,\"\n96,50,\"\n120,50,end\n"
+    unmarked = small_case(record.replace("\"", ""), "rh,water\n{silica}", "--gel 200")
+    expect unmarked.stderr.starts_with("The case first goes above {safe_range}")
+    expect small_case(record, "rh,water\n{silica}", "--gel 200")
+      == failure(1, "logger: row 3: {line_break_rule}")
+  })
+}
+
+test "ditto marks can't hide an isotherm's decrease" with scenarios {
+  with_files(() => {
+    table =
+      "rh,water,source\r\n0,0,supplier\r\n\r\n50,0.265,\"\r\n60,0.25,\"\r\n100,0.355,measured\r\n"
+    expect small_case("hours,rh\n0,50\n48,60\n", table, "--gel 200")
+      == failure(1, "supplier: row 4: {line_break_rule}")
+  })
+}
+
+test "quoted cells on one line are read, even those that hold a ditto mark" with scenarios {
+  with_files(() => {
+    record = "hours,rh,note\n0,50,\"Gallery 3, east\"\n24,50,\"\"\"\"\n48,95,\"\"\"\"\n"
+      + "72,\"50\",\"\"\n96,50,end\n"
+    result = small_case(record, "rh,water\n{silica}", "--gel 300 --every 48")
+    expect result.exit_code == 0
+      and result.stdout.lines()[1..] == [
+        "0.000,50.00,50.00,50.00,50.00,50.00,50.00",
+        "48.000,57.27,50.00,57.27,95.00,50.00,95.00",
+        "96.000,56.70,56.70,59.67,50.00,50.00,95.00",
+      ]
+    expect result.stderr.starts_with("The case first goes above {safe_range}")
   })
 }
 
