@@ -47,6 +47,13 @@ fn heading_line(text: Str) -> Str {
 }
 
 fn read_csv(text: Str, x: Column, y: Column) -> List<Row> {
+  // No line of an accepted file is hidden inside a cell, in any row or column.
+  claim if succeeds {
+    every csv.Reader.next(reached) returned is_row {
+      if is_row { is_one_line(reached.row) }
+    }
+  }
+
   var reader = csv.reader(text, ',')
   has_headings = next_written_row(edit reader)
   headings = if has_headings { reader.row.map(name => name.trim().lower_ascii()) } else { [] }
@@ -91,6 +98,12 @@ fn next_written_row(edit reader: csv.Reader) -> Bool {
 spec fn has_writing(row: [Text]) -> Bool {
   any cell in row {
     any byte in cell.bytes { byte != ' ' and byte != '\t' }
+  }
+}
+
+spec fn is_one_line(row: [Text]) -> Bool {
+  every cell in row {
+    every byte in cell.bytes { byte != '\n' and byte != '\r' }
   }
 }
 

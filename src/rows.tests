@@ -68,3 +68,34 @@ test "blank rows change nothing but the numbers in messages" (blanks: List<Blank
     expect outcomes(padded.join("")) == outcomes(sample).map(text => renumbered(text, numbers))
   }
 }
+
+// What someone might type in a column of notes.
+table Note     | cell: Str        | is_whole: Bool {
+  empty        | ""               | true
+  plain        | "doors open"     | true
+  quoted       | `"east, 3"" up"` | true
+  quoted_ditto | `""""`           | true
+  ditto        | `"`              | false
+  opening      | `"doors`         | false
+  closing      | `open"`          | false
+}
+
+// Every combination is tried. The first note is on the line of headings.
+test "each written line of an accepted file is one row" {
+  notes = [each(Note.all), each(Note.all), each(Note.all), each(Note.all)]
+  (notes_come_first, line_end) = (each(true, false), each("\n", "\r\n"))
+  var file = ""
+  for at, cells in ["hours,rh", "2,20", "3,30", "4,40"] {
+    note = notes[at].cell
+    file.add(if notes_come_first { "{note},{cells}" } else { "{cells},{note}" })
+    file.add(line_end)
+  }
+
+  rows = read(file, :hours, :rh) catch _ {
+    expect not notes.all(note => note.is_whole)
+    return
+  }
+
+  expect rows.map(row => (row.number, row.point.x, row.point.y))
+    == [(2, 2.0, 20.0), (3, 3.0, 30.0), (4, 4.0, 40.0)]
+}
