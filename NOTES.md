@@ -25,6 +25,8 @@
 11. No fewer packs, from 1 up, at any conditioning that I listed, would have been enough.
 12. No line of a search rests on lost water, or on a guess beyond my isotherm's rows.
 13. A run's table, and the figures under its verdict, are the same with or without `--settle`.
+14. Whenever I get results, every line with anything written in it, in both files, was used as one
+    row.
 
 ## Other rules
 - The air and the gel start in equilibrium with each other, at the room's first reading, unless the
@@ -40,7 +42,9 @@
   bad cells, then all its rows out of order, then all its decreases.
 - A `water` cell that isn't from 0 to 2 is a bad cell. No value is ever converted from percent.
 - A row is blank if all its cells are empty or hold only spaces and tabs. Any other character counts
-  as written, even a no-break space or a line break inside quotes.
+  as written, even a no-break space.
+- Reading stops at the first row that isn't valid CSV, has a line break in a cell, or has the wrong
+  headings or number of cells. If that row has several of those faults, the first in this list is given.
 - A file with a zero byte in its line of headings, such as a workbook or UTF-16, is refused as not
   plain text.
 - A run that takes the case beyond the isotherm's rows is rejected, unless it's a search's trial that

@@ -176,12 +176,21 @@ fn with_columns(text: Str, others: [OtherColumn]) -> List<u8> {
   lines.join("\n")
 }
 
-test "no other column changes the results" (others: List<OtherColumn>) with scenarios {
+const line_break_rule =
+  "a cell runs over more than one line, so remove its line break or any ditto marks"
+
+test "no other column changes the results, unless it has a line break" (others: List<OtherColumn>)
+    with scenarios {
   with_files(() => {
     scenarios.write_file("logger", with_columns("hours,rh\n0,70\n48,70", others))
     scenarios.write_file("supplier", with_columns("rh,water\n0,0\n100,0.4", others))
     options = "--air-rh 50 --gel 25 --every 24"
-    expect casehum("--room logger --isotherm supplier {options}") == casehum(options)
+    result = casehum("--room logger --isotherm supplier {options}")
+    if others.any(other => other.cell.has('\n') or other.cell.has('\r')) {
+      expect result == failure(1, "logger: row 2: {line_break_rule}")
+    } else {
+      expect result == casehum(options)
+    }
   })
 }
 
@@ -239,9 +248,6 @@ test "a spike between blank rows reaches the case" with scenarios {
       ]
   })
 }
-
-const line_break_rule =
-  "a cell runs over more than one line, so remove its line break or any ditto marks"
 
 test "ditto marks can't hide the reading that takes the case out of its range" with scenarios {
   with_files(() => {

@@ -39,7 +39,7 @@ test "an hour with no humidity isn't skipped" {
 }
 
 test "a row with anything written in it isn't skipped, even in an ignored column" {
-  note = each("battery flat", `","`, `""""`, "\"\n\"", "\u{c}", "\u{a0}", "\u{0}")
+  note = each("battery flat", `","`, `""""`, "\u{c}", "\u{a0}", "\u{0}")
   expect refusal("hours,rh,note\n0,50,\n,,\n,,{note}\n48,60,\n")
     == ["row 4: hours must be a number", "row 4: rh must be a number from 0 to 100"]
   expect refusal("hours,rh\n0,50\n,,\n,,{note}\n48,60\n")
@@ -77,6 +77,10 @@ test "blank rows above the headings don't hide that a file isn't plain text" {
   utf16 = "{blank}hours,rh\n0,50\n1,50\n".bytes.flat_map(byte => [byte, 0])
   file = each(concat([[u8(0xff), 0xfe], utf16]), utf16, concat([blank, "PK\u{0}\"\n"]))
   expect refusal(file) == ["it isn't plain text, so save it as CSV in UTF-8"]
+}
+
+test "a line break among the headings doesn't hide that a file isn't plain text" {
+  expect refusal("PK\u{0},\"\n\"\n") == ["it isn't plain text, so save it as CSV in UTF-8"]
 }
 
 test "a damaged file is read or refused, without a crash" (position: u8, byte: u8) {

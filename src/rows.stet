@@ -17,6 +17,9 @@ pub table Column | low: F64        | high: F64       | expected: Str {
   water          | 0.0             | 2.0             | expected_water
 }
 
+const line_break_fault =
+  "a cell runs over more than one line, so remove its line break or any ditto marks"
+
 // This has a byte-order mark, which would pass for a line of headings with no zero byte in it.
 const utf16_empty_first_line: [u8] = [0xff, 0xfe, '\n', 0]
 
@@ -38,10 +41,10 @@ pub fn read(file: [u8], x: Column, y: Column) -> List<Row> {
   read_csv(text, x, y) catch csv.ParseError(e) { fail Refusal { reasons: ["{e}"] } }
 }
 
-// Returns the line on which the first written row starts, even if that row isn't valid CSV.
+// Returns the line on which the first written row starts, even if that row is refused.
 fn heading_line(text: Str) -> Str {
   var reader = csv.reader(text, ',')
-  has_headings = next_written_row(edit reader) catch csv.ParseError(_) { true }
+  has_headings = next_written_row(edit reader) catch _ { true }
   if not has_headings { return "" }
   text.split('\n').get(reader.line - 1) else panic("a row starts on one of the text's lines")
 }
@@ -88,7 +91,19 @@ fn next_written_row(edit reader: csv.Reader) -> Bool {
     }
   }
 
+  // Each row that it stops on or skips is a single line.
+  claim if succeeds {
+    every csv.Reader.next(reached) returned is_row {
+      if is_row { is_one_line(reached.row) }
+    }
+  }
+
   while reader.next() {
+    // CSV allows this, but two ditto marks would then make one cell of the lines between them.
+    if reader.row.any(cell => cell.bytes.any(byte => byte is '\n' | '\r')) {
+      fail Refusal { reasons: ["row {reader.row_number}: {line_break_fault}"] }
+    }
+
     if not reader.row.all(cell => cell.bytes.all(byte => byte is ' ' | '\t')) { return true }
   }
 

@@ -25,6 +25,7 @@ const samples = [
   "hours,rh,water\n0,20,0.3\n1,50,0.2\n2,80,0.1",
   "hours,rh,water\n0,20,0.1\n1,50",
   "hours,rh,water\n0,20,0.1\n1,5\"0,0.2",
+  "hours,rh,water,note\n0,20,0.1,\n1,50,0.2,\"a\rb\"",
   "hours,rh,water\n0,20,0.1",
   "hours,rh,water,rh\n0,20,0.1,20",
   "hours,rh,water,\u{0}\n0,20,0.1,\n1,50,0.2,",
@@ -98,4 +99,17 @@ test "each written line of an accepted file is one row" {
 
   expect rows.map(row => (row.number, row.point.x, row.point.y))
     == [(2, 2.0, 20.0), (3, 3.0, 30.0), (4, 4.0, 40.0)]
+}
+
+test "only the first line break in a cell is reported, in place of any bad cells" {
+  cell = "\"{each("\n", "\r", "\r\n", "1\n", "doors\n\nopen")}\""
+  (file, row) = each(
+    ("hours,rh,water,{cell}\n0,20,0.1,\n1,50,0.2,", 1),
+    ("\n{cell}\nhours,rh,water\n0,20,0.1\n1,50,0.2", 2),
+    ("hours,rh,water\n0,{cell},0.1\n1,50,0.2", 2),
+    ("hours,rh,water\n0,20,0.1\n1,50,0.2\n{cell}", 4),
+    ("hours,rh,water,note\n0,wet,0.1,\n1,50,0.2,{cell}\n2,101,0.3,{cell}\n3,\"", 3),
+  )
+  reason = "row {row}: {line_break_fault}"
+  expect outcomes(file) == [reason, reason]
 }
