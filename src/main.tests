@@ -646,3 +646,15 @@ test "the settling time has to be shorter than the record" with scenarios {
     }
   })
 }
+
+const air_needed = "--air-rh is needed with --settle and --gel-rh: "
+  + "give the air's humidity when the case is closed (see --help)"
+
+// If the air started at the gel's 48 % RH, one pack would seem enough.
+test "a search with a settling time doesn't guess the air, and so order too little" with scenarios {
+  with_files(() => {
+    options = "--pack 500 --max-packs 9 --gel-rh 48 --settle 1 --csv"
+    expect slow_gel(damp_days, "{options} --air-rh 65").stderr.contains("Order 4 packs")
+    expect slow_gel(damp_days, options) == failure(2, air_needed)
+  })
+}
