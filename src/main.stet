@@ -153,6 +153,18 @@ fn run(options: Options) {
       and wanted.target == options.target()
   }
 
+  // A case settles from the user's own air or the room's, and never from a guess that it's already
+  // like the gel, which is what a search with no `air_rh` would make.
+  claim before plain_run(_, _, history, start) {
+    if options.settle > 0.0 {
+      identical(start.air_rh, options.air_rh else history.points[0].y)
+    }
+  }
+
+  claim before Search.best_trials(wanted, _, _) {
+    if options.settle > 0.0 { wanted.air_rh is not none }
+  }
+
   // The table and the verdict are that run's, and the verdict is about the user's target.
   claim before timeline.write(shown, room_shown, _, _, _) {
     any plain_run(_, _, history, _) returned finished {
