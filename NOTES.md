@@ -27,6 +27,8 @@
 13. A run's table, and the figures under its verdict, are the same with or without `--settle`.
 14. Whenever I get results, every line with anything written in it, in both files, was used as one
     row.
+15. With a settling time, the air starts at my `--air-rh` or the room's first reading, and is never
+    assumed to be at my `--gel-rh`.
 
 ## Other rules
 - The air and the gel start in equilibrium with each other, at the room's first reading, unless the

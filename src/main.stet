@@ -48,7 +48,9 @@ data Options {
   saturation: Positive,  // grams of water per cubic meter of saturated air: 17.3 at 20 C
   safe_low: Rh,  // the lowest safe humidity
   safe_high: Rh,  // the highest safe humidity
-  settle: NonNegative = 0.0,  // hours from the room's first reading until the case is judged
+  // hours from the room's first reading until the case is judged. With --gel-rh, --air-rh is needed
+  // if this is above 0
+  settle: NonNegative = 0.0,
   air_rh: Rh?,  // the air's humidity at the start (default: --gel-rh, or the room's first)
   // the humidity that the gel is conditioned to (default: the air's). A search needs it, and takes
   // a list such as 45,47.5,50
@@ -62,7 +64,9 @@ data Options {
     gel is not none or pack is not none, "--gel is needed, or --pack and --max-packs for a search",
     pack is none or gel_rh is not none, "--gel-rh is needed with --pack and --max-packs",
     pack is not none or (gel_rh?.values.size else 1) == 1,
-    "--gel-rh can only be a list with --pack and --max-packs"
+    "--gel-rh can only be a list with --pack and --max-packs",
+    settle == 0.0 or gel_rh is none or air_rh is not none,
+    "--air-rh is needed with --settle and --gel-rh: give the air's humidity when the case is closed"
 
 Options is cli.Cli {
   room as "--room CSV",

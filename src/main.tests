@@ -531,14 +531,15 @@ fn slow_gel(room_rows: Str, options: Str) -> CommandResult {
 
 const damp_days = "0,65\n48,65"
 const dry_days = "100,30\n148,30"
+const early_spike = "0,50\n2,95\n6,95\n8,50\n48,50"
 const safe_range = "the safe range of 45 to 55 % RH"
 
 // Expects the table's rows, and that only the verdict differs from that of a run with no --settle.
 fn settled_verdict(room_rows: Str, options: Str, settle: Str, table: [Str]) -> Text {
-  result = slow_gel(room_rows, "{options} --gel-rh 50 --csv --settle {settle}")
+  result = slow_gel(room_rows, "{options} --csv --settle {settle}")
   expect result.exit_code == 0 and result.stdout.lines()[1..] == table
 
-  plain = slow_gel(room_rows, "{options} --gel-rh 50 --csv")
+  plain = slow_gel(room_rows, "{options} --csv")
   expect result.stdout == plain.stdout and result.stderr.lines()[1..] == plain.stderr.lines()[1..]
   result.stderr.lines()[0]
 }
@@ -552,7 +553,7 @@ test "a case that starts outside is safe if it's given time to settle" with scen
       "24.000,51.79,51.45,65.00,65.00,65.00,65.00",
       "48.000,52.25,51.79,52.25,65.00,65.00,65.00",
     ]
-    expect settled_verdict(damp_days, "--gel 2500 --air-rh 65", settle, table)
+    expect settled_verdict(damp_days, "--gel 2500 --air-rh 65 --gel-rh 50", settle, table)
       == "{expected} {safe_range}."
   })
 }
@@ -565,7 +566,7 @@ test "a case that hasn't settled is reported at the record's own hour" with scen
       "124.000,48.57,30.00,48.88,30.00,30.00,30.00",
       "148.000,48.19,48.19,48.57,30.00,30.00,30.00",
     ]
-    expect settled_verdict(dry_days, "--gel 1500 --air-rh 30", settle, table)
+    expect settled_verdict(dry_days, "--gel 1500 --air-rh 30 --gel-rh 50", settle, table)
       == "The case has not settled by hour {hour}: it is below {safe_range}."
   })
 }
@@ -577,21 +578,22 @@ test "a case that settles and then leaves has its days from the record's start" 
       "220.000,46.72,46.72,65.00,30.00,30.00,65.00",
       "340.000,44.38,44.38,46.72,30.00,30.00,30.00",
     ]
-    line =
-      settled_verdict("100,65\n124,30\n340,30", "--gel 1000 --air-rh 65 --every 120", "6", table)
+    options = "--gel 1000 --air-rh 65 --gel-rh 50 --every 120"
+    line = settled_verdict("100,65\n124,30\n340,30", options, "6", table)
     expect line.starts_with("Once settled, the case first goes below {safe_range} at hour 306.")
     expect line.ends_with(", after 8.6 days.")
   })
 }
 
 test "an excursion during the settling time is in the table, but not the verdict" with scenarios {
+  options = each("--gel 1000", "--gel 1000 --air-rh 50 --gel-rh 50")
   with_files(() => {
     table = [
       "0.000,50.00,50.00,50.00,50.00,50.00,50.00",
       "24.000,50.69,50.00,57.12,50.00,50.00,95.00",
       "48.000,50.64,50.64,50.69,50.00,50.00,50.00",
     ]
-    expect settled_verdict("0,50\n2,95\n6,95\n8,50\n48,50", "--gel 1000", "18", table)
+    expect settled_verdict(early_spike, options, "18", table)
       == "Once settled, the case stays within {safe_range}."
   })
 }
@@ -656,5 +658,28 @@ test "a search with a settling time doesn't guess the air, and so order too litt
     options = "--pack 500 --max-packs 9 --gel-rh 48 --settle 1 --csv"
     expect slow_gel(damp_days, "{options} --air-rh 65").stderr.contains("Order 4 packs")
     expect slow_gel(damp_days, options) == failure(2, air_needed)
+  })
+}
+
+test "a run with a settling time and --gel-rh needs --air-rh, whatever its files" with scenarios {
+  options = "--gel 1000 --gel-rh 50 --settle {each("18", "1e-30")} --csv"
+  with_files(() => {
+    expect slow_gel(early_spike, options) == failure(2, air_needed)
+    expect casehum("--room lost --isotherm falling {options}") == failure(2, air_needed)
+  })
+}
+
+test "--settle 0 needs no --air-rh" with scenarios {
+  options = "{each("--gel 25", "--pack 25 --max-packs 9")} --gel-rh 50"
+  with_files(() => {
+    result = casehum("{options} --settle 0")
+    expect result.exit_code == 0 and result == casehum(options)
+  })
+}
+
+test "the help says when --settle needs --air-rh" with scenarios {
+  with_files(() => {
+    help = run_command("--help").stdout.words().list().join(" ")
+    expect help.contains("With --gel-rh, --air-rh is needed if this is above 0")
   })
 }
