@@ -683,3 +683,34 @@ test "the help says when --settle needs --air-rh" with scenarios {
     expect help.contains("With --gel-rh, --air-rh is needed if this is above 0")
   })
 }
+
+// Runs a case that has to be kept dry, with these rows in its record.
+fn dry_case(room_rows: Str, options: Str) -> CommandResult {
+  scenarios.write_file("logger", "hours,rh\n{room_rows}")
+  scenarios.write_file("supplier", "rh,water\n{silica}")
+  casehum(
+    "--room logger --isotherm supplier --leak 2 --saturation 17.3 --safe-low 0 --safe-high 20 "
+      + "--exchange 0.2 --gel-rh 10 --csv {options}"
+  )
+}
+
+test "a record in fractions is refused, and gets no all-clear" with scenarios {
+  gel = each("--gel 500", "--pack 500 --max-packs 20")
+  with_files(() => {
+    expect dry_case("0,0.5\n24,1\n240,0.62", gel)
+      == failure(1, "logger: no rh is above 1: it must be in percent, so write 50 and not 0.5")
+  })
+}
+
+test "a very dry record with one reading above 1 is simulated as it's given" with scenarios {
+  with_files(() => {
+    result = dry_case("0,0.5\n24,1.1\n48,0.8", "--gel 400 --settle 0 --every 24")
+    expect result.exit_code == 0
+      and result.stdout.lines()[1..] == [
+        "0.000,10.00,10.00,10.00,0.50,0.50,0.50",
+        "24.000,9.19,9.19,10.00,1.10,0.50,1.10",
+        "48.000,8.57,8.57,9.19,0.80,0.80,1.10",
+      ]
+    expect result.stderr.starts_with("The case stays within the safe range of 0 to 20 % RH.")
+  })
+}
