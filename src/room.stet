@@ -4,7 +4,14 @@ import ./rows
 
 const max_printed_places = 100  // The most that to_fixed takes.
 
-pub fn parse(file: [u8]) -> Curve { rows.to_curve(rows.read(file, :hours, :rh), :hours) }
+pub fn parse(file: [u8]) -> Curve {
+  // A record in fractions would pass for a bone-dry room, and make a dry case look safe.
+  claim if succeeds {
+    any reading in result.points { reading.y > 1.0 }
+  }
+
+  rows.to_curve(rows.read(file, :hours, :rh), :hours)
+}
 
 // The hours from the first reading to the last, as they're written. Just subtracting would make a
 // record from hour 0.7 to 0.8 a little longer than 0.1.
