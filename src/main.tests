@@ -320,7 +320,7 @@ test "the table comes first, and then the summary" with scenarios {
 
 test "a case that dries out doesn't go below 0 % RH" with scenarios {
   with_files(() => {
-    scenarios.write_file("dry", "hours,rh\n0,0\n1000,0\n")
+    scenarios.write_file("dry", "hours,rh\n0,50\n1,0\n1000,0\n")
     expect line_with("Humidity", "--room dry --air-rh 50") == "Humidity  0.00 to 50.00 % RH"
     expect line_with("800.000", "--room dry --air-rh 50 --every 200")
       == "  800.000      0.00      0.00      0.00      0.00      0.00      0.00"

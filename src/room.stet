@@ -1,6 +1,6 @@
 // The room's humidity history: % RH against hours.
 import ./curve { Curve }
-import ./rows
+import ./rows { Refusal }
 
 const max_printed_places = 100  // The most that to_fixed takes.
 
@@ -10,7 +10,12 @@ pub fn parse(file: [u8]) -> Curve {
     any reading in result.points { reading.y > 1.0 }
   }
 
-  rows.to_curve(rows.read(file, :hours, :rh), :hours)
+  history = rows.to_curve(rows.read(file, :hours, :rh), :hours)
+  if not history.points.any(reading => reading.y > 1.0) {
+    fail Refusal { reasons: ["no rh is above 1: it must be in percent, so write 50 and not 0.5"] }
+  }
+
+  history
 }
 
 // The hours from the first reading to the last, as they're written. Just subtracting would make a

@@ -63,6 +63,29 @@ test "a file that isn't a history is refused" {
   expect refusal("hours,rh,RH\n0,50,60\n1,50,60\n") == ["more than one column has the heading rh"]
 }
 
+const in_fractions = "no rh is above 1: it must be in percent, so write 50 and not 0.5"
+const near_one = [0.0, 0.5, 1.0, 1.000001, 100.0]
+
+test "one reading above 1 is enough, wherever it is, and nothing is converted" {
+  (first, middle, last) = (each(near_one), each(near_one), each(near_one))
+  file = "hours,rh\n0,{first}\n24,{middle}\n48,{last}\n"
+  if max(max(first, middle), last) > 1.0 {
+    expect parse(file).points == curve_of([(0.0, first), (24.0, middle), (48.0, last)]).points
+  } else {
+    expect refusal(file) == [in_fractions]
+  }
+}
+
+test "a record's other faults are reported in place of its fractions" {
+  (rest, reason) = each(
+    ("", "there must be at least two rows of numbers"),
+    ("1,101", "row 3: rh must be a number from 0 to 100"),
+    ("0,0.6", "rows 2 and 3: hours must rise, but goes from 0 to 0"),
+    ("1,\"0.6", "a quote isn't closed, on line 3"),
+  )
+  expect refusal("hours,rh\n0,0.5\n{rest}") == [reason]
+}
+
 test "another encoding can't pass for a number" {
   expect refusal(concat(["hours,rh\n0,5", [u8(0xb0)], "0\n1,50\n"]))
     == ["row 2: rh must be a number from 0 to 100"]
