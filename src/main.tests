@@ -714,3 +714,28 @@ test "a very dry record with one reading above 1 is simulated as it's given" wit
     expect result.stderr.starts_with("The case stays within the safe range of 0 to 20 % RH.")
   })
 }
+
+test "a second --room can't hide a first in which the case leaves its range" with scenarios {
+  with_files(() => {
+    scenarios.write_file("later", "hours,rh\n48,50\n96,50\n")
+    expect shop("0,50\n24,95\n48,95", silica, "--gel 200 --room later --csv")
+      == failure(2, "--room was given twice (see --help)")
+  })
+}
+
+// The options come from the help, so that a new one is covered too. They all accept 45 and 50.
+test "no option takes a value twice, even the same one" with scenarios {
+  second = each(" 45", " 50", "=50")
+  with_files(() => {
+    options = run_command("--help").stdout
+      .lines()
+      .filter(line => line.starts_with("  --"))
+      .map(line => "{line.trim().cut(' ').0}")
+    expect options.has("--gel-rh")
+    for option in options {
+      if option == "--csv" { continue }
+      expect casehum("{option} 45 {option}{second}")
+        == failure(2, "{option} was given twice (see --help)")
+    }
+  })
+}
