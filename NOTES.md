@@ -30,6 +30,7 @@
 15. With a settling time, the air starts at my `--air-rh` or the room's first reading, and is never
     assumed to be at my `--gel-rh`.
 16. I never get results from a record with no humidity above 1.
+17. I never get results with an option's value dropped for a later one.
 
 ## Other rules
 - The air and the gel start in equilibrium with each other, at the room's first reading, unless the

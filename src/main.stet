@@ -292,7 +292,7 @@ fn write_stderr(text: Str) {
 fn complain(message: Str) { Log.line("casehum: {system.unquoted_line(message)}") }
 
 fn main() -> u8 {
-  options = cli.read<Options>("casehum") catch e { return cli.report(e) }
+  options = cli.read<Options>("casehum", reject_repeats: true) catch e { return cli.report(e) }
   run(options) catch e {
     match e {
       Failure(:refused(file, refusal)) => {
