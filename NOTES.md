@@ -1,10 +1,5 @@
 # Notes
 
-## Open questions
-- What the humidity does while the case settles "doesn't count against it". Should that cover going
-  beyond the isotherm's rows? For now it doesn't, and the run or the whole search is rejected, since
-  all that follows would rest on a guess (rules 6 and 12).
-
 ## Rules that must always hold
 1. An isotherm that decreases anywhere is refused, and every pair of rows where it does is named.
 2. I never see results from a run that made or lost water: what the air and the gel gained is what
@@ -49,10 +44,13 @@
   as written, even a no-break space.
 - Reading stops at the first row that isn't valid CSV, has a line break in a cell, or has the wrong
   headings or number of cells. If that row has several of those faults, the first in this list is given.
+- A file that's cut within its last number is read as it stands.
 - A file with a zero byte in its line of headings, such as a workbook or UTF-16, is refused as not
   plain text.
 - A run that takes the case beyond the isotherm's rows is rejected, unless it's a search's trial that
-  is over by then. No trial is over while it's settling. The room may go beyond the rows.
+  is over by then. The room may go beyond the rows.
+- Going beyond the isotherm's rows while settling rejects the run or the whole search, and no count
+  is passed over.
 - Gel with `--exchange 0` takes no part, so the isotherm's rows then reject no run and no search.
 - A run is rejected if it tries ten million steps between two readings of the room, or needs a step
   that's too short to add to the hour that it has reached. So hours since 1970 may be rejected with
