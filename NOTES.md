@@ -43,7 +43,8 @@
 - A row is blank if all its cells are empty or hold only spaces and tabs. Any other character counts
   as written, even a no-break space.
 - Reading stops at the first row that isn't valid CSV, has a line break in a cell, or has the wrong
-  headings or number of cells. If that row has several of those faults, the first in this list is given.
+  headings or number of cells. If that row has several of those faults, only the first in this list
+  is reported.
 - A file that's cut within its last number is read as it stands.
 - A file with a zero byte in its line of headings, such as a workbook or UTF-16, is refused as not
   plain text.
