@@ -1,5 +1,5 @@
-// Functions that are given as points joined by straight lines. The room's history, the case's
-// history and the isotherm are all curves.
+// Functions that are given as points joined by straight lines. The room's record, the case's
+// humidity and the isotherm are all curves.
 
 pub data Point { x: F64, y: F64 }
 

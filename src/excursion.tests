@@ -10,9 +10,9 @@ test "touching a limit isn't leaving" {
 
 test "the first crossing is found within its step, though a later one is worse" {
   (rh, side) = each((60.0, Side.above), (40.0, Side.below))
-  history = [(0.0, 50.0), (2.0, 50.0), (4.0, rh), (6.0, 50.0), (7.0, 100.0), (8.0, 0.0)]
-  found = first_outside(history) else panic("it leaves")
-  expect found.hours.is_near(3.0, 1e-4) and found.side == side and not found.is_from_start
+  humidity = [(0.0, 50.0), (2.0, 50.0), (4.0, rh), (6.0, 50.0), (7.0, 100.0), (8.0, 0.0)]
+  found = first_outside(humidity) else panic("it leaves")
+  expect found.hours.is_near(3.0, 1e-4) and found.side == side and not found.is_already_outside
 }
 
 test "the last point counts" {
@@ -21,23 +21,23 @@ test "the last point counts" {
 
 test "a case can start outside" {
   expect first_outside([(7.0, 30.0), (8.0, 50.0)])
-    == Excursion { hours: 7.0, side: :below, is_from_start: true }
+    == Excursion { hours: 7.0, side: :below, is_already_outside: true }
 }
 
-test "a history is inside until the time that's found, and at a limit then" (rest: List<(u8, Rh)>) {
+test "a case is inside until the time that's found, and at a limit then" (rest: List<(u8, Rh)>) {
   var pairs: List<(F64, F64)> = [(-100.0, 50.0)], hours = -100.0
   for (gap, rh) in rest {
     hours += F64(gap) + 0.01
     pairs.push((hours, 42.0 + F64(rh) * 0.16))
   }
 
-  history = curve_of(pairs)
+  humidity = curve_of(pairs)
   found = first_outside(pairs)
-  until = history.range(-100.0, found?.hours else hours)
+  until = humidity.range(-100.0, found?.hours else hours)
   expect until.low > 44.99989 and until.high < 55.00011
   if found is some(exit) {
     limit = if exit.side == :below { 44.9999 } else { 55.0001 }
-    expect history.at(exit.hours).is_near(limit, 1e-7) and not exit.is_from_start
+    expect humidity.at(exit.hours).is_near(limit, 1e-7) and not exit.is_already_outside
   }
 }
 
@@ -46,28 +46,30 @@ test "a step too long to measure still has a time" {
 }
 
 test "what happens while a case settles doesn't count" {
-  history = [(7.0, 30.0), (8.0, 50.0), (9.0, 90.0), (10.0, 50.0), (11.0, 50.0)]
-  expect first_outside(history, each(2.9, 3.0, 3.5)) is none
+  humidity = [(7.0, 30.0), (8.0, 50.0), (9.0, 90.0), (10.0, 50.0), (11.0, 50.0)]
+  expect first_outside(humidity, each(2.9, 3.0, 3.5)) is none
 }
 
 test "a case that's outside when its time is up hasn't settled, though that step ends inside" {
   (rh, side) = each((60.0, Side.above), (40.0, Side.below))
-  history = [(7.0, rh), (11.0, 50.0)]
-  expect first_outside(history, 1.75) == Excursion { hours: 8.75, side, is_from_start: true }
-  expect first_outside(history, 2.0) is none
+  humidity = [(7.0, rh), (11.0, 50.0)]
+  expect first_outside(humidity, 1.75) == Excursion { hours: 8.75, side, is_already_outside: true }
+  expect first_outside(humidity, 2.0) is none
 }
 
 test "a peak at the very end of the settling time counts" {
   expect first_outside([(7.0, 50.0), (8.0, 55.0002), (9.0, 50.0)], 1.0)
-    == Excursion { hours: 8.0, side: :above, is_from_start: true }
+    == Excursion { hours: 8.0, side: :above, is_already_outside: true }
 }
 
 test "a case can settle from above and leave below in one step" {
   found = first_outside([(0.0, 60.0), (20.0, 40.0)], 10.0) else panic("it leaves")
-  expect found.hours.is_near(15.0001, 1e-9) and found.side == :below and not found.is_from_start
+  expect found.hours.is_near(15.0001, 1e-9)
+    and found.side == :below
+    and not found.is_already_outside
 }
 
-test "once settled, a history is inside until the time that's found" (
+test "once settled, a case is inside until the time that's found" (
   first_rh: Rh,
   rest: List<(u8, Rh)>,
   share: u8,
@@ -79,19 +81,19 @@ test "once settled, a history is inside until the time that's found" (
   }
 
   settle_hours = (hours + 100.0) * F64(share) / 256.0
-  (history, settled) = (curve_of(pairs), settle_hours - 100.0)
+  (humidity, settled) = (curve_of(pairs), settle_hours - 100.0)
   found = first_outside(pairs, settle_hours)
-  if not 44.9999 <= history.at(settled) <= 55.0001 {
-    side = if history.at(settled) < 50.0 { Side.below } else { Side.above }
-    expect found == Excursion { hours: settled, side, is_from_start: true }
+  if not 44.9999 <= humidity.at(settled) <= 55.0001 {
+    side = if humidity.at(settled) < 50.0 { Side.below } else { Side.above }
+    expect found == Excursion { hours: settled, side, is_already_outside: true }
     return
   }
 
-  until = history.range(settled, found?.hours else hours)
+  until = humidity.range(settled, found?.hours else hours)
   expect until.low > 44.99989 and until.high < 55.00011
   if found is some(exit) {
     limit = if exit.side == :below { 44.9999 } else { 55.0001 }
-    expect history.at(exit.hours).is_near(limit, 1e-7)
-    expect exit.hours >= settled and not exit.is_from_start
+    expect humidity.at(exit.hours).is_near(limit, 1e-7)
+    expect exit.hours >= settled and not exit.is_already_outside
   }
 }

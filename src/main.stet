@@ -121,16 +121,16 @@ claim never uses Stdout except [io.with_stdout, cli.read, cli.report]
 
 fn run(options: Options) {
   // A run or a search is of the user's own case and files.
-  claim before plain_run(case, _, history, _) {
+  claim before plain_run(case, _, record, _) {
     options.describes(case)
       and any isotherm.parse(_) returned table { identical(case.isotherm, table) }
-      and any room.parse(_) returned readings { identical(history, readings) }
+      and any room.parse(_) returned readings { identical(record, readings) }
   }
 
-  claim before Search.best_trials(_, case, history) {
+  claim before Search.best_trials(_, case, record) {
     options.describes(case)
       and any isotherm.parse(_) returned table { identical(case.isotherm, table) }
-      and any room.parse(_) returned readings { identical(history, readings) }
+      and any room.parse(_) returned readings { identical(record, readings) }
   }
 
   claim before room.parse(file) {
@@ -159,9 +159,9 @@ fn run(options: Options) {
 
   // A case settles from the user's own air or the room's, and never from a guess that it's already
   // like the gel, which is what a search with no `air_rh` would make.
-  claim before plain_run(_, _, history, start) {
+  claim before plain_run(_, _, record, start) {
     if options.settle > 0.0 {
-      identical(start.air_rh, options.air_rh else history.points[0].y)
+      identical(start.air_rh, options.air_rh else record.points[0].y)
     }
   }
 
@@ -171,8 +171,8 @@ fn run(options: Options) {
 
   // The table and the verdict are that run's, and the verdict is about the user's target.
   claim before timeline.write(shown, room_shown, _, _, _) {
-    any plain_run(_, _, history, _) returned finished {
-      identical(shown, finished.humidity) and identical(room_shown, history)
+    any plain_run(_, _, record, _) returned finished {
+      identical(shown, finished.humidity) and identical(room_shown, record)
     }
   }
 
@@ -190,7 +190,7 @@ fn run(options: Options) {
     if options.csv { Stderr.write returned :done } else { io.with_stdout returned _ }
   }
 
-  history = room.parse(io.read(options.room.path())) catch Refusal(refusal) {
+  record = room.parse(io.read(options.room.path())) catch Refusal(refusal) {
     fail Failure.refused("{options.room}", refusal)
   }
 
@@ -198,7 +198,7 @@ fn run(options: Options) {
     fail Failure.refused("{options.isotherm}", refusal)
   }
 
-  record_hours = room.length(history)
+  record_hours = room.length(record)
   if options.settle >= record_hours { fail Failure.settle_too_long(record_hours) }
 
   empty = Case {
@@ -210,16 +210,16 @@ fn run(options: Options) {
     isotherm: table,
   }
 
-  if options.search() is some(wanted) { return run_search(options, wanted, empty, history) }
+  if options.search() is some(wanted) { return run_search(options, wanted, empty, record) }
 
   grams = options.gel else panic("the options have --gel if they aren't a search")
   gel_rh = options.gel_rh?.values[0]
-  air_rh = options.air_rh else gel_rh else history.first().y
-  result = plain_run(empty, grams, history, Start { air_rh, gel_rh: gel_rh else air_rh })
-  print_run(options, result, history, "")
+  air_rh = options.air_rh else gel_rh else record.first().y
+  result = plain_run(empty, grams, record, Start { air_rh, gel_rh: gel_rh else air_rh })
+  print_run(options, result, record, "")
 }
 
-fn run_search(options: Options, wanted: Search, empty: Case, history: Curve) {
+fn run_search(options: Options, wanted: Search, empty: Case, record: Curve) {
   // The findings are this search's, and its order is chosen from them.
   claim before summary.of_search(described, listed, chosen) {
     identical(described, wanted)
@@ -239,7 +239,7 @@ fn run_search(options: Options, wanted: Search, empty: Case, history: Curve) {
     }
   }
 
-  trials = wanted.best_trials(empty, history) catch rejected {
+  trials = wanted.best_trials(empty, record) catch rejected {
     fail Failure.rejected(summary.of_rejected_trial(rejected, empty))
   }
 
@@ -251,35 +251,35 @@ fn run_search(options: Options, wanted: Search, empty: Case, history: Curve) {
   }
 
   // The order is run again as a plain run, so that its table and summary can't differ from one's.
-  result = plain_run(empty, F64(wanted.grams(gel)), history, wanted.start(gel))
+  result = plain_run(empty, F64(wanted.grams(gel)), record, wanted.start(gel))
   if excursion.first(result.humidity, wanted.target) is not none {
     panic("a trial takes the same steps as a plain run")
   }
 
-  print_run(options, result, history, findings)
+  print_run(options, result, record, findings)
 }
 
-fn plain_run(empty: Case, gel_grams: NonNegative, history: Curve, start: Start) -> Run {
+fn plain_run(empty: Case, gel_grams: NonNegative, record: Curve, start: Start) -> Run {
   claim if succeeds {
-    identical(result, simulation.simulate(Case { ..empty, gel_grams }, history, start))
+    identical(result, simulation.simulate(Case { ..empty, gel_grams }, record, start))
   }
 
   case = Case { ..empty, gel_grams }
-  simulation.simulate(case, history, start) catch rejection {
+  simulation.simulate(case, record, start) catch rejection {
     fail Failure.rejected(summary.of_rejection(rejection, case))
   }
 }
 
 // A search's findings go directly above the verdict.
-fn print_run(options: Options, result: Run, history: Curve, findings: Str) {
+fn print_run(options: Options, result: Run, record: Curve, findings: Str) {
   conclusions = "{findings}{summary.of_run(result, options.target())}\n"
-  every = options.every else timeline.default_interval(history)
+  every = options.every else timeline.default_interval(record)
   if options.csv {
-    io.with_stdout(add => timeline.write(result.humidity, history, every, :csv, add))
+    io.with_stdout(add => timeline.write(result.humidity, record, every, :csv, add))
     write_stderr(conclusions)
   } else {
     io.with_stdout(add => {
-      timeline.write(result.humidity, history, every, :aligned, add)
+      timeline.write(result.humidity, record, every, :aligned, add)
       add("\n{conclusions}")
     })
   }

@@ -25,7 +25,7 @@ pub data State {
 }
 
 // The end of a step, and the net grams of water that came in from the room during it.
-pub data Outcome { state: State, leaked: F64 }
+pub data Step { state: State, leaked: F64 }
 
 pub fn Case.saturated_grams(self) -> F64 { @volume * @saturation }
 
@@ -45,7 +45,7 @@ pub fn Case.gel_progress(self, hours: F64) -> F64 {
 //
 // The leak and the gel's uptake each come from their own rate law, and neither is worked out as
 // what's left over. Otherwise the water balance would pass whatever the solution was.
-pub fn Case.implicit_step(self, from: State, hours: F64, room_rh: F64) -> Outcome {
+pub fn Case.implicit_step(self, from: State, hours: F64, room_rh: F64) -> Step {
   claim identical(
     result.leaked,
     @volume * @saturation / 100.0 * (@leak_per_day / 24.0 * hours) * (room_rh - result.state.rh),
@@ -61,7 +61,7 @@ pub fn Case.implicit_step(self, from: State, hours: F64, room_rh: F64) -> Outcom
   }
 
   end = equation.solve(@isotherm)
-  Outcome {
+  Step {
     state: State { rh: end.x, load: mix(from.load, end.y, progress) },
     leaked: @air_grams_per_rh() * air_changes * (room_rh - end.x),
   }
@@ -90,7 +90,7 @@ fn Equation.solve(self, isotherm: Isotherm) -> Point {
   Point { x: mix(left.x, right.x, fraction), y: mix(left.y, right.y, fraction) }
 }
 
-// Beyond the table the isotherm is taken as level, since a trial step may stray there.
+// Beyond the table the isotherm is taken as level, since an attempted step may stray there.
 fn Equation.solve_level(self, water: F64) -> Point {
   excess = @excess(Point { x: @from.rh, y: water })
   Point { x: @from.rh - excess / (1.0 + @air_changes), y: water }

@@ -1,4 +1,4 @@
-// The room's humidity history: % RH against hours.
+// The room's record: % RH against hours.
 import ./curve { Curve }
 import ./rows { Refusal }
 
@@ -10,18 +10,18 @@ pub fn parse(file: [u8]) -> Curve {
     any reading in result.points { reading.y > 1.0 }
   }
 
-  history = rows.to_curve(rows.read(file, :hours, :rh), :hours)
-  if not history.points.any(reading => reading.y > 1.0) {
+  record = rows.to_curve(rows.read(file, :hours, :rh), :hours)
+  if not record.points.any(reading => reading.y > 1.0) {
     fail Refusal { reasons: ["no rh is above 1: it must be in percent, so write 50 and not 0.5"] }
   }
 
-  history
+  record
 }
 
 // The hours from the first reading to the last, as they're written. Just subtracting would make a
 // record from hour 0.7 to 0.8 a little longer than 0.1.
-pub fn length(history: Curve) -> F64 {
-  (start, end) = (history.first().x, history.last().x)
+pub fn length(record: Curve) -> F64 {
+  (start, end) = (record.first().x, record.last().x)
   places = max(decimal_places(start), decimal_places(end))
   if places > max_printed_places or not (end - start).is_finite() { return end - start }
   (end - start).to_fixed(places).to_float() else panic("a printed number can be read")

@@ -122,8 +122,8 @@ fn Search.trial(self, empty: Case, room: Curve, gel: Gel) -> Trial {
   claim if succeeds {
     filled = Case { ..empty, gel_grams: F64(gel.packs * @pack) }
     start = Start { air_rh: @air_rh else gel.conditioning, gel_rh: gel.conditioning }
-    history = simulation.simulate(filled, room, start, @target).humidity
-    identical(result, Trial { gel, outcome: outcome_of(history, @target) })
+    humidity = simulation.simulate(filled, room, start, @target).humidity
+    identical(result, Trial { gel, outcome: outcome_of(humidity, @target) })
   }
 
   // No amount of gel helps a case that starts outside, unless it has time to settle.
@@ -133,23 +133,23 @@ fn Search.trial(self, empty: Case, room: Curve, gel: Gel) -> Trial {
   }
 
   case = Case { ..empty, gel_grams: F64(@grams(gel)) }
-  run = simulation.simulate(case, room, @start(gel), while_in: @target) catch rejection {
+  run = simulation.simulate(case, room, @start(gel), until_missed: @target) catch rejection {
     fail RejectedTrial { gel, rejection }
   }
 
   Trial { gel, outcome: outcome_of(run.humidity, @target) }
 }
 
-fn outcome_of(history: Curve, target: Target) -> Outcome {
-  claim (result is :stays(_)) == target.is_met(history)
+fn outcome_of(humidity: Curve, target: Target) -> Outcome {
+  claim (result is :stays(_)) == target.is_met(humidity)
   claim (result is :starts_outside)
-    == (target.settle_hours == 0.0 and is_outside(history.points[0].y, target.range))
+    == (target.settle_hours == 0.0 and is_outside(humidity.points[0].y, target.range))
   claim (result is :not_settled)
-    == (target.settle_hours > 0.0 and is_outside(target.first_judged(history).y, target.range))
+    == (target.settle_hours > 0.0 and is_outside(target.first_judged(humidity).y, target.range))
 
-  exit = excursion.first(history, target)
-    else return :stays(history.range(target.first_judged(history).x, history.last().x))
-  if not exit.is_from_start { return :leaves(exit.hours - history.first().x, exit.side) }
+  found = excursion.first(humidity, target)
+    else return :stays(humidity.range(target.first_judged(humidity).x, humidity.last().x))
+  if not found.is_already_outside { return :leaves(found.hours - humidity.first().x, found.side) }
   if target.has_settling_time() { :not_settled } else { :starts_outside }
 }
 

@@ -209,7 +209,7 @@ fn Setup.guess(self, rows: Str, packs: Int, rh: F64) -> Curve {
 }
 
 fn outcome_on_leaving(exit: excursion.Excursion) -> Outcome {
-  if exit.is_from_start { :starts_outside } else { :leaves(exit.hours - 7.0, exit.side) }
+  if exit.is_already_outside { :starts_outside } else { :leaves(exit.hours - 7.0, exit.side) }
 }
 
 const silica = "0,0\n50,0.265\n100,0.355"
@@ -232,13 +232,14 @@ test "a search finds what plain runs of every count do" (setup: Setup) {
     }
 
     left = exits.filter_map(exit => exit)
-    if settle_hours > 0.0 and left.all(exit => exit.is_from_start) {
+    if settle_hours > 0.0 and left.all(exit => exit.is_already_outside) {
       expect trial.outcome == :not_settled
       continue
     }
 
-    i = left.find_max_by(exit => (not exit.is_from_start, ((exit.hours - 7.0) * 1000.0).round()))
-      else panic("there's a run")
+    i = left.find_max_by(
+      exit => (not exit.is_already_outside, ((exit.hours - 7.0) * 1000.0).round())
+    ) else panic("there's a run")
     expect trial.gel.packs == i + 1
     expect trial.outcome == outcome_on_leaving(left[i])
   }

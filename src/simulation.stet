@@ -1,4 +1,4 @@
-// Runs a case through the room's whole history.
+// Runs a case through the room's whole record.
 import ./balance { Balance, is_conserved }
 import ./curve { Curve, Point, y_between }
 import ./excursion { Excursion, Target }
@@ -45,22 +45,24 @@ pub type Run {
     leaked: @balance.leaked,
   })
 
-// With `while_in`, the run is over once the case is outside that range with no time left to settle,
-// and what would have come later can't reject it. Until then, its steps are the same as without.
-pub fn simulate(case: Case, room: Curve, start: Start, while_in: Target? = none) -> Run {
+// With `until_missed`, the run is over once the case misses that target, and what would have come
+// later can't reject it. Until then, its steps are the same as without.
+pub fn simulate(case: Case, room: Curve, start: Start, until_missed: Target? = none) -> Run {
   require room.points.size >= 2
 
   claim terminates
 
   // A step ends on every reading, with its humidity, so none passes over one, and the run ends on
-  // the last, unless it has left its range.
+  // the last, unless it has missed its target.
   claim if succeeds {
     every reading in room.points {
-      result.has_stop_on(reading) or result.has_left(while_in) and result.hours() < reading.x
+      result.has_stop_on(reading) or result.has_missed(until_missed) and result.hours() < reading.x
     }
   }
 
-  claim if succeeds { result.hours() == room.last().x or result.has_left(while_in) }
+  claim if succeeds {
+    result.hours() == room.last().x or result.has_missed(until_missed)
+  }
 
   // Each stop comes from the one before by a step that passed its error estimate, and was given the
   // room's humidity at both. That's the reading's own on a reading, and on the line between two
@@ -81,16 +83,16 @@ pub fn simulate(case: Case, room: Curve, start: Start, while_in: Target? = none)
   claim if succeeds { result.conserves_water(case) }
   claim if succeeds { result.reports_its_balance(case) }
   claim if succeeds {
-    result.balance.holds() or result.has_left(while_in) and result.stops.size == 1
+    result.balance.holds() or result.has_missed(until_missed) and result.stops.size == 1
   }
 
   // No result depends on what the gel does beyond the isotherm's rows: the case is only ever there
-  // once it has left its range.
+  // once it has missed its target.
   claim if succeeds and case.gel_grams > 0.0 and case.exchange_per_hour > 0.0 {
     case.isotherm.curve.first().x <= start.gel_rh <= case.isotherm.curve.last().x
       and every point in result.humidity.points {
         not excursion.is_outside(point.y, case.isotherm.coverage())
-          or result.exit(while_in) is some(left) and not point.x < left.hours
+          or result.first_excursion(until_missed) is some(missed) and not point.x < missed.hours
       }
   }
 
@@ -114,9 +116,9 @@ pub fn simulate(case: Case, room: Curve, start: Start, while_in: Target? = none)
   }
 
   for i in 1..room.points.size {
-    // Each pass begins on one reading, and ends on the next unless the case leaves its range.
+    // Each pass begins on one reading, and ends on the next unless the case misses its target.
     invariant run.hours() == room.points[i - 1].x
-      or run.has_left(while_in) and run.hours() < room.points[i - 1].x
+      or run.has_missed(until_missed) and run.hours() < room.points[i - 1].x
     invariant every j in 0..i {
       run.has_stop_on(room.points[j]) or j == i - 1 and run.hours() < room.points[j].x
     }
@@ -135,19 +137,22 @@ pub fn simulate(case: Case, room: Curve, start: Start, while_in: Target? = none)
     // So does what's claimed of its steps.
     invariant run.is_stepped(case) and run.follows(room)
 
-    if run.has_left(while_in) {
-      // The readings that are left all come after the exit.
+    if run.has_missed(until_missed) {
+      // The readings that are left all come after the end of the run.
       prove every j in i..room.points.size { room.points[i - 1].x < room.points[j].x }
       break
     }
 
-    run.advance(case, room.points[i - 1], room.points[i], while_in)
+    run.advance(case, room.points[i - 1], room.points[i], until_missed)
   }
 
   if case.has_active_gel()
       and excursion.first(run.humidity, Target { range: coverage }) is some(found) {
     // One step can take the case out of both its range and the isotherm's rows.
-    if run.exit(while_in) is some(left) and not found.is_before(left) { return run }
+    if run.first_excursion(until_missed) is some(missed) and not found.is_before(missed) {
+      return run
+    }
+
     fail Rejection.air_off_isotherm(found)
   }
 
@@ -167,10 +172,10 @@ spec fn Run.is_stepped(self, case: Case) -> Bool {
 spec fn is_step(case: Case, from: Stop, to: Stop) -> Bool {
   opaque
 
-  trial = stepping.try_step(case, from.state, to.hours - from.hours, from.room_rh, to.room_rh)
-  trial.error <= 0.0001
-    and identical(to.state, trial.outcome.state)
-    and identical(to.leaked, from.leaked + trial.outcome.leaked)
+  attempt = stepping.attempt(case, from.state, to.hours - from.hours, from.room_rh, to.room_rh)
+  attempt.error <= 0.0001
+    and identical(to.state, attempt.step.state)
+    and identical(to.leaked, from.leaked + attempt.step.leaked)
 }
 
 spec fn Run.follows(self, room: Curve) -> Bool {
@@ -199,20 +204,23 @@ spec fn Run.reports_its_balance(self, case: Case) -> Bool {
 
 fn Run.hours(self) -> F64 { @humidity.last().x }
 
-fn Run.has_left(self, while_in: Target?) -> Bool {
-  while_in is some(target) and target.is_newly_missed(@humidity)
+// Whether the case is outside the range with no time left to settle. It may never have been inside.
+fn Run.has_missed(self, until_missed: Target?) -> Bool {
+  until_missed is some(target) and target.is_newly_missed(@humidity)
 }
 
-fn Run.exit(self, while_in: Target?) -> Excursion? { excursion.first(@humidity, try while_in) }
+fn Run.first_excursion(self, until_missed: Target?) -> Excursion? {
+  excursion.first(@humidity, try until_missed)
+}
 
-// Steps from one reading of the room to the next, or until the case has left its range.
-fn Run.advance(edit self, case: Case, before: Point, next: Point, while_in: Target?) {
+// Steps from one reading of the room to the next, or until the case has missed its target.
+fn Run.advance(edit self, case: Case, before: Point, next: Point, until_missed: Target?) {
   require @hours() < next.x
   proved require before.x <= @hours()
-  proved require not @has_left(while_in)
+  proved require not @has_missed(until_missed)
   claim if succeeds { @balance.holds() }
   claim if succeeds {
-    @hours() == next.x or @has_left(while_in) and @hours() < next.x
+    @hours() == next.x or @has_missed(until_missed) and @hours() < next.x
   }
 
   claim if succeeds and @hours() == next.x { identical(@room_rh, next.y) }
@@ -224,17 +232,17 @@ fn Run.advance(edit self, case: Case, before: Point, next: Point, while_in: Targ
 
   for _ in 0..max_tries_per_reading {
     // So a try that takes no step can't end the loop.
-    invariant not @has_left(while_in)
+    invariant not @has_missed(until_missed)
 
-    @try_step(case, before, next)
-    if @hours() == next.x or @has_left(while_in) { return }
+    @step_if_accurate(case, before, next)
+    if @hours() == next.x or @has_missed(until_missed) { return }
   }
 
   fail Rejection.unsolvable(@hours())
 }
 
 // Tries one step toward the next reading, and takes it if it's accurate.
-fn Run.try_step(edit self, case: Case, before: Point, next: Point) {
+fn Run.step_if_accurate(edit self, case: Case, before: Point, next: Point) {
   claim if (old self).is_stepped(case) { @is_stepped(case) }
 
   now = @hours()
@@ -245,22 +253,22 @@ fn Run.try_step(edit self, case: Case, before: Point, next: Point) {
 
   // Rounding could make the line miss the reading that it ends on.
   room_rh = if end == next.x { next.y } else { y_between(before, next, end) }
-  trial = stepping.try_step(case, @state, hours, @room_rh, room_rh)
-  if not trial.error.is_finite() { fail Rejection.unsolvable(now) }
+  attempt = stepping.attempt(case, @state, hours, @room_rh, room_rh)
+  if not attempt.error.is_finite() { fail Rejection.unsolvable(now) }
 
   // Rounding can make `hours` longer than was asked for. Without the min, a step that's too long
   // could be rounded back up and tried forever.
-  @step_hours = min(@step_hours, hours) * trial.growth()
-  if not trial.is_accurate() {
+  @step_hours = min(@step_hours, hours) * attempt.growth()
+  if not attempt.is_accurate() {
     @retries += 1
     return
   }
 
-  balance = Balance(case, @start, trial.outcome.state, @balance.leaked + trial.outcome.leaked)
+  balance = Balance(case, @start, attempt.step.state, @balance.leaked + attempt.step.leaked)
   if not balance.holds() { fail Rejection.unbalanced(end, balance) }
 
   @balance = balance
-  @state = trial.outcome.state
+  @state = attempt.step.state
   @room_rh = room_rh
   @humidity.push(Point { x: end, y: @state.rh })
   spec from = @stops[@stops.size - 1]

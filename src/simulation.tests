@@ -172,11 +172,12 @@ test "a run that's beyond the rows while it settles is rejected, whether or not 
 test "leaving the range and the rows together isn't rejected, in the step where settling ends" {
   room = steady(70.0, 1e4)
   whole = simulate(partly_measured(), room, settled_at(50.0), up_to(60.0))
-  exit = whole.exit(up_to(60.0)) else panic("it leaves")
+  found = whole.first_excursion(up_to(60.0)) else panic("it leaves")
   step_start = whole.humidity.points[whole.humidity.points.size - 2].x
   for percent in 0..100 {
-    target = up_to(60.0, curve.mix(step_start, exit.hours, F64(percent) / 100.0))
-    expect simulate(partly_measured(), room, settled_at(50.0), target).exit(target) == exit
+    target = up_to(60.0, curve.mix(step_start, found.hours, F64(percent) / 100.0))
+    expect simulate(partly_measured(), room, settled_at(50.0), target).first_excursion(target)
+      == found
   }
 }
 

@@ -1,11 +1,12 @@
 // Tries a step, estimates its error, and chooses the length of the next.
 import ./curve { Point, mix }
-import ./model { Case, Outcome, State }
+import ./model { Case, State, Step }
 
 // The most error that one step may have, in % RH.
 pub const tolerance = 1e-4
 
-pub data Trial { outcome: Outcome, error: F64 }
+// A step that a run may take, and its estimated error in % RH.
+pub data Attempt { step: Step, error: F64 }
 
 // The length of a run's first try, in which the air hardly has time to move. Fast gel that isn't in
 // equilibrium can pull the air away and let it come back long before the middle of a longer step.
@@ -20,7 +21,7 @@ pub fn first_hours(case: Case, state: State, room: Point) -> F64 {
 // Takes the step whole and in two halves, while the room goes steadily from one humidity to
 // another. Extrapolating from the two is second order, and still damps a gel of any speed. It's a
 // linear combination of steps that conserve water, so it conserves water too.
-pub fn try_step(case: Case, from: State, hours: F64, room_from: F64, room_to: F64) -> Trial {
+pub fn attempt(case: Case, from: State, hours: F64, room_from: F64, room_to: F64) -> Attempt {
   whole = case.implicit_step(from, hours, room_to)
   first = case.implicit_step(from, hours / 2.0, mix(room_from, room_to, 0.5))
   second = case.implicit_step(first.state, hours / 2.0, room_to)
@@ -40,8 +41,8 @@ pub fn try_step(case: Case, from: State, hours: F64, room_from: F64, room_to: F6
     load: extrapolate(whole.state.load, end.load),
   }
 
-  Trial {
-    outcome: Outcome { state, leaked: extrapolate(whole.leaked, first.leaked + second.leaked) },
+  Attempt {
+    step: Step { state, leaked: extrapolate(whole.leaked, first.leaked + second.leaked) },
     error: max(max(air_error, gel_error), overfill_error(case, from.load, state.load)),
   }
 }
@@ -81,7 +82,7 @@ fn load_as_rh(case: Case, gel_grams: F64, load: F64) -> F64 {
   gel_grams * load / (case.air_grams_per_rh() + gel_grams * case.isotherm.least_slope)
 }
 
-pub fn Trial.is_accurate(self) -> Bool { @error <= tolerance }
+pub fn Attempt.is_accurate(self) -> Bool { @error <= tolerance }
 
 // How many times longer the next try should be. The error goes as the square of a step's length.
-pub fn Trial.growth(self) -> F64 { (0.9 * (tolerance / @error).sqrt()).clamp(0.2, 5.0) }
+pub fn Attempt.growth(self) -> F64 { (0.9 * (tolerance / @error).sqrt()).clamp(0.2, 5.0) }

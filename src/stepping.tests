@@ -1,13 +1,13 @@
 import ./helpers { isotherm_of, plain_case }
 
 // With no gel, the gap to the room shrinks as exp(-hours / 24).
-fn leak_only(hours: F64) -> Trial {
+fn leak_only(hours: F64) -> Attempt {
   case = Case { ..plain_case(), gel_grams: 0.0 }
-  try_step(case, State { rh: 40.0, load: 0.16 }, hours, 60.0, 60.0)
+  attempt(case, State { rh: 40.0, load: 0.16 }, hours, 60.0, 60.0)
 }
 
 fn true_error(hours: F64) -> F64 {
-  (leak_only(hours).outcome.state.rh - (60.0 - 20.0 * (-hours / 24.0).exp())).abs()
+  (leak_only(hours).step.state.rh - (60.0 - 20.0 * (-hours / 24.0).exp())).abs()
 }
 
 test "halving a step leaves an eighth of its error, and the estimate is on the safe side" {
@@ -19,7 +19,7 @@ test "halving a step leaves an eighth of its error, and the estimate is on the s
 test "an accurate step is followed by a longer one, and an inaccurate one by a shorter" {
   expect leak_only(0.01).is_accurate() and leak_only(0.01).growth() > 1.0
   expect not leak_only(1.0).is_accurate() and leak_only(1.0).growth() < 1.0
-  expect Trial { ..leak_only(1.0), error: 0.0 }.growth() == 5.0
+  expect Attempt { ..leak_only(1.0), error: 0.0 }.growth() == 5.0
 }
 
 test "a step that jumps straight to equilibrium isn't accurate" {
@@ -34,5 +34,5 @@ test "a step that passes over the steep part of the isotherm isn't accurate" {
     isotherm: isotherm_of("0,0\n10,0.3\n100,0.3"),
   }
 
-  expect not try_step(case, State { rh: 0.0, load: 0.0 }, 1.0, 0.0, 100.0).is_accurate()
+  expect not attempt(case, State { rh: 0.0, load: 0.0 }, 1.0, 0.0, 100.0).is_accurate()
 }

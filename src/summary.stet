@@ -8,15 +8,15 @@ import ./timeline { format_hours, format_rh }
 pub fn of_run(run: Run, target: Target) -> Text {
   claim result.starts_with(verdict(run, target))
 
-  history = run.humidity
-  seen = history.range(history.first().x, history.last().x)
+  humidity = run.humidity
+  seen = humidity.range(humidity.first().x, humidity.last().x)
   water = run.balance
   """
     {verdict(run, target)}
     Humidity  {format_rh(seen.low)} to {format_rh(seen.high)} % RH
     Water     leaked in {grams(water.leaked)}, air gained {grams(water.air_gain)}, gel gained {grams(water.gel_gain)}
     Balance   off by {grams(water.miss())}, within the tolerance of {grams(water.tolerance)}
-    Steps     {history.points.size - 1} taken, {run.retries} retried
+    Steps     {humidity.points.size - 1} taken, {run.retries} retried
     """
 }
 
@@ -55,13 +55,13 @@ fn of_excursion(found: Excursion, start_hours: F64, target: Target, range: Str) 
   claim not result.starts_with("The case stays within")
   claim not result.starts_with("Once settled, the case stays within")
   claim result.starts_with("The case starts")
-    == (found.is_from_start and target.settle_hours == 0.0)
+    == (found.is_already_outside and target.settle_hours == 0.0)
   claim result.starts_with("The case has not settled")
-    == (found.is_from_start and target.settle_hours > 0.0)
+    == (found.is_already_outside and target.settle_hours > 0.0)
 
   outside = "{found.side} {range}"
   time = "at {hour(found.hours)}, after {days(found.hours - start_hours)}"
-  match (found.is_from_start, target.has_settling_time()) {
+  match (found.is_already_outside, target.has_settling_time()) {
     (true, false) => "The case starts {outside}."
     (true, true) => "The case has not settled by {hour(found.hours)}: it is {outside}."
     (false, false) => "The case first goes {outside} {time}."

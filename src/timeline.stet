@@ -10,8 +10,8 @@ pub type Layout = aligned | csv
 const headings = ["hours", "case_rh", "case_low", "case_high", "room_rh", "room_low", "room_high"]
 
 // Picks a round interval that keeps the table to about a screenful.
-pub fn default_interval(room: Curve) -> Interval {
-  shortest = (room.last().x - room.first().x) / 50.0
+pub fn default_interval(room_rh: Curve) -> Interval {
+  shortest = (room_rh.last().x - room_rh.first().x) / 50.0
   for hours in [0.001, 0.01, 0.1, 0.25, 1.0, 6.0, 24.0, 168.0, 720.0, 8760.0] {
     if hours >= shortest { return hours }
   }
@@ -20,10 +20,16 @@ pub fn default_interval(room: Curve) -> Interval {
 }
 
 // The first row is at the room's first reading, and the last is at its last.
-pub fn write<E>(case: Curve, room: Curve, every: Interval, layout: Layout, add: fn([u8]) fails E) {
-  (start, end) = (room.first().x, room.last().x)
+pub fn write<E>(
+  case_rh: Curve,
+  room_rh: Curve,
+  every: Interval,
+  layout: Layout,
+  add: fn([u8]) fails E,
+) {
+  (start, end) = (room_rh.first().x, room_rh.last().x)
   add(line(headings.map(heading => "{heading}"), layout))
-  add(line(cells(case, room, start, start), layout))
+  add(line(cells(case_rh, room_rh, start, start), layout))
 
   var previous = start, count = 0
   while previous < end {
@@ -33,18 +39,20 @@ pub fn write<E>(case: Curve, room: Curve, every: Interval, layout: Layout, add: 
     // No two rows print with the same time: one that would is merged into a later row.
     hours = if due.round_to(3) >= end.round_to(3) { end } else { due }
     if hours < end and hours.round_to(3) == previous.round_to(3) { continue }
-    add(line(cells(case, room, previous, hours), layout))
+    add(line(cells(case_rh, room_rh, previous, hours), layout))
     previous = hours
   }
 }
 
-fn cells(case: Curve, room: Curve, previous: F64, hours: F64) -> List<Text> {
-  [format_hours(hours)] + humidities(case, previous, hours) + humidities(room, previous, hours)
+fn cells(case_rh: Curve, room_rh: Curve, previous: F64, hours: F64) -> List<Text> {
+  [format_hours(hours)]
+    + humidities(case_rh, previous, hours)
+    + humidities(room_rh, previous, hours)
 }
 
-fn humidities(history: Curve, previous: F64, hours: F64) -> List<Text> {
-  range = history.range(previous, hours)
-  [history.at(hours), range.low, range.high].map(format_rh)
+fn humidities(rh: Curve, previous: F64, hours: F64) -> List<Text> {
+  range = rh.range(previous, hours)
+  [rh.at(hours), range.low, range.high].map(format_rh)
 }
 
 // Rounding first keeps a number that's a hair below 0 from printing as -0.00.

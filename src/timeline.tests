@@ -1,16 +1,16 @@
 import ./helpers { curve_of }
 
-fn csv_lines(case: Curve, room: Curve, every: Interval) -> List<Text> {
+fn csv_lines(case_rh: Curve, room_rh: Curve, every: Interval) -> List<Text> {
   var bytes = List<u8>()
-  write(case, room, every, :csv, piece => bytes.extend(piece))
+  write(case_rh, room_rh, every, :csv, piece => bytes.extend(piece))
   text = bytes.utf8_lossy()
   text.lines().map(each => "{each}")
 }
 
 test "a spike between two rows shows in the second, and the last row is the end" {
-  room = curve_of([(10.0, 50.0), (11.0, 50.0), (11.1, 90.0), (11.2, 50.0), (20.0, 50.0)])
-  case = curve_of([(10.0, 50.0), (11.0, 50.0), (12.0, 53.0), (20.0, 49.0)])
-  expect csv_lines(case, room, 4.0) == [
+  room_rh = curve_of([(10.0, 50.0), (11.0, 50.0), (11.1, 90.0), (11.2, 50.0), (20.0, 50.0)])
+  case_rh = curve_of([(10.0, 50.0), (11.0, 50.0), (12.0, 53.0), (20.0, 49.0)])
+  expect csv_lines(case_rh, room_rh, 4.0) == [
     "hours,case_rh,case_low,case_high,room_rh,room_low,room_high",
     "10.000,50.00,50.00,50.00,50.00,50.00,50.00",
     "14.000,52.00,50.00,53.00,50.00,50.00,90.00",
@@ -42,7 +42,7 @@ test "the printed times rise, and nothing is printed as minus 0" (first: i8, mor
   expect not rows.any(row => row.contains("-0.00,") or row.contains("-0.000,"))
 }
 
-test "the default interval suits the length of the history" {
+test "the default interval suits the length of the record" {
   lengths = [1e-9, 48.0, 1008.0, 8760.0, 1e6]
   expect lengths.map(hours => default_interval(curve_of([(0.0, 50.0), (hours, 50.0)])))
     == [0.001, 1.0, 24.0, 720.0, 2e4]
