@@ -45,6 +45,8 @@ pub fn gallery(record: Str) -> Setup {
 
 pub const gallery_range = "the safe range of 45 to 55 % RH"
 
+pub const isotherm_from_40_to_60: List<u8> = "rh,water\n40,0.22\n50,0.265\n60,0.3\n"
+
 // An option for each field, apart from any that's named in `without`.
 pub fn Setup.options(self, without: Str = "") -> Text {
   options = [
@@ -125,6 +127,17 @@ test "the air and the gel start alike unless both are given" {
   expect sealed.verdict("--gel 25 --air-rh 50 --gel-rh 10").starts_with("The case first goes below")
 }
 
+test "with only --air-rh, the gel is conditioned to that, and not to the room" {
+  setup = gallery("hours,rh\n0,30\n60,30\n")
+  expect setup.rows_and_verdict("--gel 1000 --air-rh 53 --every 24 --csv") == [
+    "0.000,53.00,53.00,53.00,30.00,30.00,30.00",
+    "24.000,50.64,50.64,53.00,30.00,30.00,30.00",
+    "48.000,49.59,49.59,50.64,30.00,30.00,30.00",
+    "60.000,49.28,49.28,49.59,30.00,30.00,30.00",
+    "The case stays within {gallery_range}.",
+  ]
+}
+
 // With no gel, the case is at 70 - 20 exp(-hours / 24).
 test "the table comes first, and then the summary" {
   expect simple.run("--gel 0 --air-rh 50 --every 24").stdout.starts_with(
@@ -134,6 +147,26 @@ test "the table comes first, and then the summary" {
       + "   48.000     67.29     62.64     67.29     70.00     70.00     70.00\n"
       + "\nThe case first goes above"
   )
+}
+
+test "without --every, the rows are a round interval apart, and the last is the record's end" {
+  expect gallery("hours,rh\n0,70\n310,70\n").rows_and_verdict("--gel 0 --air-rh 50 --csv") == [
+    "0.000,50.00,50.00,50.00,70.00,70.00,70.00",
+    "24.000,67.29,50.00,67.29,70.00,70.00,70.00",
+    "48.000,69.63,67.29,69.63,70.00,70.00,70.00",
+    "72.000,69.95,69.63,69.95,70.00,70.00,70.00",
+    "96.000,69.99,69.95,69.99,70.00,70.00,70.00",
+    "120.000,70.00,69.99,70.00,70.00,70.00,70.00",
+    "144.000,70.00,70.00,70.00,70.00,70.00,70.00",
+    "168.000,70.00,70.00,70.00,70.00,70.00,70.00",
+    "192.000,70.00,70.00,70.00,70.00,70.00,70.00",
+    "216.000,70.00,70.00,70.00,70.00,70.00,70.00",
+    "240.000,70.00,70.00,70.00,70.00,70.00,70.00",
+    "264.000,70.00,70.00,70.00,70.00,70.00,70.00",
+    "288.000,70.00,70.00,70.00,70.00,70.00,70.00",
+    "310.000,70.00,70.00,70.00,70.00,70.00,70.00",
+    "The case first goes above {gallery_range} at hour 3.452, after 0.1 days.",
+  ]
 }
 
 test "with --csv, standard output has only the table" {
@@ -178,4 +211,11 @@ test "the other rejections say why" {
     "run rejected: no accurate step can be taken at hour 0.000: "
       + "the inputs are too large or too small to compute with",
   )
+}
+
+test "gel that starts at the room's first reading has to be within the isotherm's rows" {
+  setup = Setup { ..gallery("hours,rh\n0,65\n24,50\n"), isotherm: isotherm_from_40_to_60 }
+  rows = "the isotherm's rows, which cover 40 to 60 % RH"
+  expect setup.run("--gel 500 --csv")
+    == failure(3, "run rejected: the gel starts at a humidity outside {rows}")
 }

@@ -14,6 +14,12 @@ test "a missing or wrong file is named" {
     == failure(1, "room.csv: the first row must have the headings hours and rh")
 }
 
+test "a file that isn't plain text is refused, even below blank rows that are" {
+  utf16 = "hours,rh\n0,50\n24,60\n".bytes.flat_map(byte => [byte, 0])
+  expect gallery(",\n\n{utf16.utf8_lossy()}").run("--gel 500")
+    == failure(1, "room.csv: it isn't plain text, so save it as CSV in UTF-8")
+}
+
 test "a decreasing isotherm is refused, even with no gel" {
   falling = Setup { ..simple, isotherm: "rh,water\n0,0.1\n30,0.05\n60,0.3\n90,0.2\n" }
   expect falling.run("--gel 0") == failure(

@@ -1,6 +1,6 @@
 // What the command prints for a search.
 import server/scenarios { CommandResult }
-import ./main { Setup, failure, gallery }
+import ./main { Setup, failure, gallery, isotherm_from_40_to_60 }
 
 with scenarios
 
@@ -56,6 +56,20 @@ test "of two that need one pack, the one farther from the limits is ordered" {
   expect result.stderr.lines()[3] == "Order 1 pack, 2100 g of dry gel, conditioned to 49 % RH."
 }
 
+test "of two that are equally far from the limits, the first listed is ordered" {
+  sealed = Setup { ..gallery("hours,rh\n0,70\n24,70\n"), leak: 0.0 }
+  expect_order(
+    sealed.run("--pack 500 --max-packs 4 --gel-rh 54,52,48 --every 24 --csv"),
+    ["0.000,52.00,52.00,52.00,70.00,70.00,70.00", "24.000,52.00,52.00,52.00,70.00,70.00,70.00"],
+    [
+      "Gel at 54 % RH: 1 pack, 54.00 to 54.00 % RH",
+      "Gel at 52 % RH: 1 pack, 52.00 to 52.00 % RH",
+      "Gel at 48 % RH: 1 pack, 48.00 to 48.00 % RH",
+      "Order 1 pack, 500 g of dry gel, conditioned to 52 % RH.",
+    ],
+  )
+}
+
 test "damp gel is ordered for a dry room, though more of it would overshoot" {
   setup = Setup { ..gallery("hours,rh\n0,35\n240,35"), exchange: 0.005 }
   expect_order(
@@ -92,7 +106,7 @@ test "if nothing is enough, only the findings are printed" {
 }
 
 test "a trial that would leave the rows after the safe range doesn't reject the search" {
-  setup = Setup { ..flood, isotherm: "rh,water\n40,0.22\n50,0.265\n60,0.3" }
+  setup = Setup { ..flood, isotherm: isotherm_from_40_to_60 }
   expect_order(
     setup.run("--pack 500 --max-packs 8 --gel-rh 50 --every 120 --csv"),
     [
@@ -114,4 +128,19 @@ test "a trial that leaves the rows first rejects the search, for the usual reaso
   expect reason.starts_with("at hour")
   expect setup.run("--pack 250 --max-packs 6 --gel-rh 50 --every 120 --csv")
     == failure(3, "run rejected: with 1 pack at 50 % RH, {reason.trim()}")
+}
+
+test "with --exchange 0, more packs don't help, and the isotherm's rows don't matter" {
+  inert = Setup {
+    ..gallery("hours,rh\n0,70\n240,70\n"),
+    isotherm: "rh,water\n10,0.06\n30,0.17\n",
+    leak: 0.1,
+    exchange: 0.0,
+  }
+
+  expect inert.run("--pack 500 --max-packs 4 --gel-rh 50,46") == CommandResult {
+    stdout: "Gel at 50 % RH: not enough, at best 2.9 days with 1 pack, then above\n"
+      + "Gel at 46 % RH: not enough, at best 4.7 days with 1 pack, then above\n"
+      + "Nothing that was tried keeps the case within the safe range.\n",
+  }
 }

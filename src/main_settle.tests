@@ -1,6 +1,6 @@
 // What --settle does to a run and to a search, and when it's refused.
 import server/scenarios { CommandResult }
-import ./main { Setup, failure, gallery, gallery_range, help_text, simple }
+import ./main { Setup, failure, gallery, gallery_range, help_text, isotherm_from_40_to_60, simple }
 
 with scenarios
 
@@ -103,6 +103,13 @@ test "a search says when no count settles in time" {
   }
 }
 
+test "too few packs reject a search if they let the case go beyond the rows while it settles" {
+  setup = Setup { ..gallery("hours,rh\n0,75\n96,75\n"), isotherm: isotherm_from_40_to_60 }
+  result = setup.run("--pack 100 --max-packs 20 --gel-rh 50 --air-rh 50 --settle 72")
+  expect result.exit_code == 3 and result.stdout == ""
+  expect result.stderr.starts_with("casehum: run rejected: with 1 pack at 50 % RH, at hour 28.7")
+}
+
 test "the settling time has to be shorter than the record" {
   gel = each("--gel 1500", "--pack 500 --max-packs 3")
   options = "{gel} --air-rh 30 --gel-rh 50 --every 24 --csv"
@@ -111,6 +118,11 @@ test "the settling time has to be shorter than the record" {
     expect dry_days.run("{options} --settle {settle}")
       == failure(2, "--settle: must be less than the record's length in hours, which is 48")
   }
+}
+
+test "the settling time is compared with the record's hours as they're written" {
+  expect gallery("hours,rh\n0.7,50\n0.8,50\n").run("--gel 500 --settle 0.1")
+    == failure(2, "--settle: must be less than the record's length in hours, which is 0.1")
 }
 
 // If the air started at the gel's 48 % RH, one pack would seem enough.
