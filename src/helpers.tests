@@ -1,6 +1,6 @@
 import ./curve { Curve, Point }
 import ./isotherm { Isotherm }
-import ./model { Case }
+import ./model { Case, Design }
 
 pub fn curve_of(pairs: [(F64, F64)]) -> Curve {
   var result = Curve(Point { x: pairs[0].0, y: pairs[0].1 })
@@ -12,17 +12,19 @@ pub fn isotherm_of(lines: Str) -> Isotherm {
   isotherm.parse("rh,water\n{lines}") catch _ { panic("the test's isotherm is valid") }
 }
 
-// Its air holds 0.1 g of water for each % RH, and its gel 4 g.
-pub fn plain_case() -> Case {
-  Case {
+// Its air holds 0.1 g of water for each % RH, and so does each 25 g of its gel.
+pub fn plain_design() -> Design {
+  Design {
     volume: 0.5,
     saturation: 20.0,
     leak_per_day: 1.0,
-    gel_grams: 1000.0,
     exchange_per_hour: 0.5,
     isotherm: isotherm_of("0,0\n100,0.4"),
   }
 }
+
+// Its gel holds 4 g of water for each % RH.
+pub fn plain_case() -> Case { plain_design().with_gel(1000.0) }
 
 pub type Rh = Int where 0 <= it <= 100
 

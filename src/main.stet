@@ -4,7 +4,7 @@ import system
 import ./curve { Curve, Range }
 import ./excursion { Target }
 import ./isotherm
-import ./model { Case, NonNegative, Positive }
+import ./model { Design, NonNegative, Positive }
 import ./room
 import ./rows { Refusal }
 import ./search { PackGrams, Packs, Search }
@@ -102,11 +102,11 @@ fn Options.search(self) -> Search? {
   }
 }
 
-spec fn Options.describes(self, case: Case) -> Bool {
-  case.volume == @volume
-    and case.saturation == @saturation
-    and case.leak_per_day == @leak
-    and case.exchange_per_hour == @exchange
+spec fn Options.describes(self, design: Design) -> Bool {
+  design.volume == @volume
+    and design.saturation == @saturation
+    and design.leak_per_day == @leak
+    and design.exchange_per_hour == @exchange
 }
 
 type Failure =
@@ -121,15 +121,15 @@ claim never uses Stdout except [io.with_stdout, cli.read, cli.report]
 
 fn run(options: Options) {
   // A run or a search is of the user's own case and files.
-  claim before plain_run(case, _, record, _) {
-    options.describes(case)
-      and any isotherm.parse(_) returned table { identical(case.isotherm, table) }
+  claim before plain_run(design, _, record, _) {
+    options.describes(design)
+      and any isotherm.parse(_) returned table { identical(design.isotherm, table) }
       and any room.parse(_) returned readings { identical(record, readings) }
   }
 
-  claim before Search.best_trials(_, case, record) {
-    options.describes(case)
-      and any isotherm.parse(_) returned table { identical(case.isotherm, table) }
+  claim before Search.best_trials(_, design, record) {
+    options.describes(design)
+      and any isotherm.parse(_) returned table { identical(design.isotherm, table) }
       and any room.parse(_) returned readings { identical(record, readings) }
   }
 
@@ -201,25 +201,23 @@ fn run(options: Options) {
   record_hours = room.length(record)
   if options.settle >= record_hours { fail Failure.settle_too_long(record_hours) }
 
-  empty = Case {
+  design = Design {
     volume: options.volume,
     saturation: options.saturation,
     leak_per_day: options.leak,
-    gel_grams: 0.0,
     exchange_per_hour: options.exchange,
     isotherm: table,
   }
 
-  if options.search() is some(wanted) { return run_search(options, wanted, empty, record) }
+  if options.search() is some(wanted) { return run_search(options, wanted, design, record) }
 
   grams = options.gel else panic("the options have --gel if they aren't a search")
-  gel_rh = options.gel_rh?.values[0]
-  air_rh = options.air_rh else gel_rh else record.first().y
-  result = plain_run(empty, grams, record, Start { air_rh, gel_rh: gel_rh else air_rh })
+  start = Start.with_defaults(options.air_rh, options.gel_rh?.values[0], record)
+  result = plain_run(design, grams, record, start)
   print_run(options, result, record, "")
 }
 
-fn run_search(options: Options, wanted: Search, empty: Case, record: Curve) {
+fn run_search(options: Options, wanted: Search, design: Design, record: Curve) {
   // The findings are this search's, and its order is chosen from them.
   claim before summary.of_search(described, listed, chosen) {
     identical(described, wanted)
@@ -239,8 +237,8 @@ fn run_search(options: Options, wanted: Search, empty: Case, record: Curve) {
     }
   }
 
-  trials = wanted.best_trials(empty, record) catch rejected {
-    fail Failure.rejected(summary.of_rejected_trial(rejected, empty))
+  trials = wanted.best_trials(design, record) catch rejected {
+    fail Failure.rejected(summary.of_rejected_trial(rejected, design.isotherm))
   }
 
   order = search.order(trials, wanted.target.range)
@@ -251,7 +249,8 @@ fn run_search(options: Options, wanted: Search, empty: Case, record: Curve) {
   }
 
   // The order is run again as a plain run, so that its table and summary can't differ from one's.
-  result = plain_run(empty, F64(wanted.grams(gel)), record, wanted.start(gel))
+  start = Start.with_defaults(wanted.air_rh, gel.conditioning, record)
+  result = plain_run(design, F64(wanted.grams(gel)), record, start)
   if excursion.first(result.humidity, wanted.target) is not none {
     panic("a trial takes the same steps as a plain run")
   }
@@ -259,14 +258,13 @@ fn run_search(options: Options, wanted: Search, empty: Case, record: Curve) {
   print_run(options, result, record, findings)
 }
 
-fn plain_run(empty: Case, gel_grams: NonNegative, record: Curve, start: Start) -> Run {
+fn plain_run(design: Design, gel_grams: NonNegative, record: Curve, start: Start) -> Run {
   claim if succeeds {
-    identical(result, simulation.simulate(Case { ..empty, gel_grams }, record, start))
+    identical(result, simulation.simulate(design.with_gel(gel_grams), record, start))
   }
 
-  case = Case { ..empty, gel_grams }
-  simulation.simulate(case, record, start) catch rejection {
-    fail Failure.rejected(summary.of_rejection(rejection, case))
+  simulation.simulate(design.with_gel(gel_grams), record, start) catch rejection {
+    fail Failure.rejected(summary.of_rejection(rejection, design.isotherm))
   }
 }
 

@@ -19,6 +19,33 @@ pub data Case {
   isotherm: Isotherm,
 }
 
+// All of a Case but its amount of gel, which a search has yet to find.
+pub data Design {
+  volume: Positive,
+  saturation: Positive,
+  leak_per_day: NonNegative,
+  exchange_per_hour: NonNegative,
+  isotherm: Isotherm,
+}
+
+pub fn Design.with_gel(self, gel_grams: NonNegative) -> Case {
+  claim identical(result.gel_grams, gel_grams)
+    and identical(result.volume, @volume)
+    and identical(result.saturation, @saturation)
+    and identical(result.leak_per_day, @leak_per_day)
+    and identical(result.exchange_per_hour, @exchange_per_hour)
+    and identical(result.isotherm, @isotherm)
+
+  Case {
+    volume: @volume,
+    saturation: @saturation,
+    leak_per_day: @leak_per_day,
+    gel_grams,
+    exchange_per_hour: @exchange_per_hour,
+    isotherm: @isotherm,
+  }
+}
+
 pub data State {
   rh: F64,
   load: F64,  // grams of water in a gram of gel

@@ -2,7 +2,7 @@
 import parallel
 import ./curve { Curve, Range }
 import ./excursion { Side, Target, is_outside }
-import ./model { Case }
+import ./model { Design }
 import ./simulation { Rejection, Start }
 
 pub type PackGrams = Int where 1 <= it <= 100_000, "must be from 1 to 100000"
@@ -30,74 +30,70 @@ pub data RejectedTrial { gel: Gel, rejection: Rejection }
 
 pub fn Search.grams(self, gel: Gel) -> Int { gel.packs * @pack }
 
-pub fn Search.start(self, gel: Gel) -> Start {
-  Start { air_rh: @air_rh else gel.conditioning, gel_rh: gel.conditioning }
-}
-
 // Returns the best trial of each conditioning, in the list's order, or fails with the first
 // rejected trial in that order, whichever core finishes first.
-pub fn Search.best_trials(self, empty: Case, room: Curve) -> List<Trial> {
+pub fn Search.best_trials(self, design: Design, room: Curve) -> List<Trial> {
   require room.points.size >= 2
 
   claim if succeeds {
     result.size == @conditionings.size and every at, conditioning in @conditionings {
-      identical(result[at], @best_trial(empty, room, conditioning))
+      identical(result[at], @best_trial(design, room, conditioning))
     }
   }
 
-  parallel.map(@conditionings, conditioning => @best_trial(empty, room, conditioning))
+  parallel.map(@conditionings, conditioning => @best_trial(design, room, conditioning))
 }
 
 // Returns the first trial that's enough, or else the one that lasts longest of any that settle.
 // Every count is tried in turn, since more gel can be worse, and a bisection could miss the few
 // counts that work.
-fn Search.best_trial(self, empty: Case, room: Curve, conditioning: F64) -> Trial {
+fn Search.best_trial(self, design: Design, room: Curve, conditioning: F64) -> Trial {
   require room.points.size >= 2
 
   claim if succeeds {
     identical(result.gel.conditioning, conditioning)
       and result.gel.packs <= @max_packs
-      and identical(result, @trial(empty, room, result.gel))
+      and identical(result, @trial(design, room, result.gel))
   }
 
   // No count that would have been enough is passed over, and nor is one that's rejected.
   claim if succeeds and result.outcome is :stays(_) {
     every packs in 1..result.gel.packs {
-      @trial(empty, room, Gel { packs, conditioning }).outcome is :leaves(_, _) | :not_settled
+      @trial(design, room, Gel { packs, conditioning }).outcome is :leaves(_, _) | :not_settled
     }
   }
 
   // "Not enough" is true of every count that fits, and none that settles lasts longer.
   claim if succeeds and result.outcome is :leaves(longest, _) {
     every packs in 1..@max_packs + 1 {
-      @trial(empty, room, Gel { packs, conditioning }).outcome.lasts_at_most(longest)
+      @trial(design, room, Gel { packs, conditioning }).outcome.lasts_at_most(longest)
     }
   }
 
   // So is "not settled in time".
   claim if succeeds and result.outcome is :not_settled {
     every packs in 1..@max_packs + 1 {
-      @trial(empty, room, Gel { packs, conditioning }).outcome is :not_settled
+      @trial(design, room, Gel { packs, conditioning }).outcome is :not_settled
     }
   }
 
-  var best = @trial(empty, room, Gel { packs: 1, conditioning })
+  var best = @trial(design, room, Gel { packs: 1, conditioning })
   for packs in 2..@max_packs + 1 {
     // The search only goes on while every count so far has left the range, or hasn't settled.
     invariant if best.outcome is :leaves(most, _) {
       every fewer in 1..packs {
-        @trial(empty, room, Gel { packs: fewer, conditioning }).outcome.lasts_at_most(most)
+        @trial(design, room, Gel { packs: fewer, conditioning }).outcome.lasts_at_most(most)
       }
     }
 
     invariant if best.outcome is :not_settled {
       every fewer in 1..packs {
-        @trial(empty, room, Gel { packs: fewer, conditioning }).outcome is :not_settled
+        @trial(design, room, Gel { packs: fewer, conditioning }).outcome is :not_settled
       }
     }
 
     if best.outcome is :stays(_) | :starts_outside { break }
-    trial = @trial(empty, room, Gel { packs, conditioning })
+    trial = @trial(design, room, Gel { packs, conditioning })
     if is_better(trial.outcome, best.outcome) { best = trial }
   }
 
@@ -115,12 +111,12 @@ spec fn Outcome.lasts_at_most(self, hours: F64) -> Bool {
   self is :not_settled or self is :leaves(lasted, _) and not lasted.round_to(3) > hours.round_to(3)
 }
 
-fn Search.trial(self, empty: Case, room: Curve, gel: Gel) -> Trial {
+fn Search.trial(self, design: Design, room: Curve, gel: Gel) -> Trial {
   require room.points.size >= 2
 
   // A trial is a run with that many packs, which passed its checks.
   claim if succeeds {
-    filled = Case { ..empty, gel_grams: F64(gel.packs * @pack) }
+    filled = design.with_gel(F64(gel.packs * @pack))
     start = Start { air_rh: @air_rh else gel.conditioning, gel_rh: gel.conditioning }
     humidity = simulation.simulate(filled, room, start, @target).humidity
     identical(result, Trial { gel, outcome: outcome_of(humidity, @target) })
@@ -132,8 +128,9 @@ fn Search.trial(self, empty: Case, room: Curve, gel: Gel) -> Trial {
       == (@target.settle_hours == 0.0 and is_outside(@air_rh else gel.conditioning, @target.range))
   }
 
-  case = Case { ..empty, gel_grams: F64(@grams(gel)) }
-  run = simulation.simulate(case, room, @start(gel), until_missed: @target) catch rejection {
+  case = design.with_gel(F64(@grams(gel)))
+  start = Start.with_defaults(@air_rh, gel.conditioning, room)
+  run = simulation.simulate(case, room, start, until_missed: @target) catch rejection {
     fail RejectedTrial { gel, rejection }
   }
 

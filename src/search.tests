@@ -1,12 +1,10 @@
-import ./helpers { curve_of, isotherm_of, plain_case }
+import ./helpers { curve_of, isotherm_of, plain_design }
 import ./model { NonNegative }
 
 const usual = Range { low: 45.0, high: 55.0 }
 
 // Each 25 g of its gel holds as much as its air, and keeps up with it.
-fn quick_case() -> Case {
-  Case { ..plain_case(), gel_grams: 0.0, exchange_per_hour: 1e6 }
-}
+fn quick_design() -> Design { Design { ..plain_design(), exchange_per_hour: 1e6 } }
 
 fn packs_of(pack: PackGrams, max_packs: Packs, conditionings: List<F64>) -> Search {
   Search { pack, max_packs, conditionings, air_rh: none, target: Target { range: usual } }
@@ -16,7 +14,7 @@ fn steady(rh: F64, hours: F64) -> Curve { curve_of([(1000.0, rh), (1000.0 + hour
 
 // From 50 % RH, n packs last for 24 (n + 1) ln 2 hours: 99.8 with five, and 116.4 with six.
 test "the fewest packs are found, up to as many as fit" {
-  [trial] = packs_of(25, each(6, 7, 200), [50.0]).best_trials(quick_case(), steady(60.0, 100.0))
+  [trial] = packs_of(25, each(6, 7, 200), [50.0]).best_trials(quick_design(), steady(60.0, 100.0))
     else panic("there's one conditioning")
   :stays(seen) = trial.outcome else panic("it's enough")
   expect trial.gel.packs == 6 and seen.low == 50.0
@@ -24,7 +22,7 @@ test "the fewest packs are found, up to as many as fit" {
 }
 
 test "if none is enough, the best is the one that lasts longest from the record's start" {
-  trial = packs_of(25, 5, [50.0]).best_trials(quick_case(), steady(40.0, 100.0))[0]
+  trial = packs_of(25, 5, [50.0]).best_trials(quick_design(), steady(40.0, 100.0))[0]
   expect trial.gel.packs == 5
   expect trial.outcome is :leaves(lasted, :below) and lasted.is_near(144.0 * 2.0.ln(), 0.01)
 }
@@ -32,41 +30,41 @@ test "if none is enough, the best is the one that lasts longest from the record'
 // In a sealed case, the gel takes the air past its limit. More gel does that sooner.
 test "the trial that lasts longest needn't have the most packs" {
   search = Search { ..packs_of(100, 5, [70.0]), air_rh: 50.0 }
-  sealed = Case { ..plain_case(), leak_per_day: 0.0 }
+  sealed = Design { ..plain_design(), leak_per_day: 0.0 }
   expect search.best_trials(sealed, steady(50.0, 100.0))[0].gel.packs == 1
 }
 
 // The room floods the case in a few seconds, and each pack holds it off for a few microseconds.
 test "trials that last equally long, to 0.001 hours, go to fewer packs" {
   (search, room) = (packs_of(1, 5, [50.0]), steady(100.0, 1.0))
-  case = Case { ..plain_case(), leak_per_day: 1000.0 }
+  design = Design { ..plain_design(), leak_per_day: 1000.0 }
   :leaves(one, _) =
-    search.trial(case, room, Gel { packs: 1, conditioning: 50.0 }).outcome else panic("it leaves")
+    search.trial(design, room, Gel { packs: 1, conditioning: 50.0 }).outcome else panic("it leaves")
   :leaves(five, _) =
-    search.trial(case, room, Gel { packs: 5, conditioning: 50.0 }).outcome else panic("it leaves")
-  expect one < five and search.best_trials(case, room)[0].gel.packs == 1
+    search.trial(design, room, Gel { packs: 5, conditioning: 50.0 }).outcome else panic("it leaves")
+  expect one < five and search.best_trials(design, room)[0].gel.packs == 1
 }
 
 test "a count that works is found between too little and too much" {
   search = Search { ..packs_of(400, 200, [62.0]), air_rh: 50.0 }
-  case = Case { ..plain_case(), leak_per_day: 2.0, exchange_per_hour: 0.005 }
+  design = Design { ..plain_design(), leak_per_day: 2.0, exchange_per_hour: 0.005 }
   room = steady(35.0, 240.0)
-  best = search.best_trials(case, room)[0]
+  best = search.best_trials(design, room)[0]
   expect best.gel.packs == 2 and best.outcome is :stays(_)
-  expect search.trial(case, room, Gel { packs: 100, conditioning: 62.0 }).outcome
+  expect search.trial(design, room, Gel { packs: 100, conditioning: 62.0 }).outcome
     is :leaves(_, :above)
 }
 
 test "the air starts at each conditioning, unless its humidity is given" {
   (search, room) = (packs_of(1, 3, [40.0, 50.0]), steady(50.0, 1.0))
-  expect search.best_trials(plain_case(), room).map(trial => trial.outcome is :starts_outside)
+  expect search.best_trials(plain_design(), room).map(trial => trial.outcome is :starts_outside)
     == [true, false]
-  expect Search { ..search, air_rh: 50.0 }.best_trials(plain_case(), room)
+  expect Search { ..search, air_rh: 50.0 }.best_trials(plain_design(), room)
     .all(trial => trial.outcome is :stays(_))
 }
 
-fn measured_to(rh: F64) -> Case {
-  Case { ..quick_case(), isotherm: isotherm_of("40,0.16\n{rh},{rh * 0.004}") }
+fn measured_to(rh: F64) -> Design {
+  Design { ..quick_design(), isotherm: isotherm_of("40,0.16\n{rh},{rh * 0.004}") }
 }
 
 test "too little gel is just not enough, though the case would go beyond the rows" {
@@ -74,8 +72,8 @@ test "too little gel is just not enough, though the case would go beyond the row
   expect trial.gel.packs == 6 and trial.outcome is :stays(_)
 }
 
-fn rejected_trial(search: Search, case: Case) -> RejectedTrial {
-  _ = search.best_trials(case, steady(60.0, 100.0)) catch rejected { return rejected }
+fn rejected_trial(search: Search, design: Design) -> RejectedTrial {
+  _ = search.best_trials(design, steady(60.0, 100.0)) catch rejected { return rejected }
   panic("the search wasn't rejected")
 }
 
@@ -96,7 +94,7 @@ fn Search.settling(self, air_rh: F64, settle_hours: NonNegative) -> Search {
 
 // In a sealed case, n packs take the air to 50 + 18 / (n + 1) % RH: 56 with two, 54.5 with three.
 test "more packs may settle where fewer don't, and the settling time is left out of what's seen" {
-  (sealed, room) = (Case { ..quick_case(), leak_per_day: 0.0 }, steady(50.0, 100.0))
+  (sealed, room) = (Design { ..quick_design(), leak_per_day: 0.0 }, steady(50.0, 100.0))
   expect packs_of(25, 2, [50.0]).settling(68.0, 1.0).best_trials(sealed, room)[0].outcome
     == :not_settled
 
@@ -109,12 +107,12 @@ test "more packs may settle where fewer don't, and the settling time is left out
 // (1 - exp(-(n + 1) / 10)) % RH: 56.4 with one pack, 53.1 with two, and 44.96 with five.
 test "the best trial is one that settled, between too few packs and too many" {
   search = packs_of(25, 9, [20.0]).settling(60.0, 1.0)
-  case = Case { ..plain_case(), leak_per_day: 0.0, exchange_per_hour: 0.1 }
+  design = Design { ..plain_design(), leak_per_day: 0.0, exchange_per_hour: 0.1 }
   room = steady(50.0, 100.0)
-  expect search.trial(case, room, Gel { packs: each(1, 9), conditioning: 20.0 }).outcome
+  expect search.trial(design, room, Gel { packs: each(1, 9), conditioning: 20.0 }).outcome
     == :not_settled
 
-  best = search.best_trials(case, room)[0]
+  best = search.best_trials(design, room)[0]
   expect best.gel.packs == 2
   expect best.outcome is :leaves(lasted, :below) and lasted.is_near((16.0 / 7.0).ln() / 0.3, 0.001)
 }
@@ -127,13 +125,13 @@ test "a trial that's beyond the rows while it settles rejects the search" {
 // Rounding loses water once there's enough gel in a tiny case.
 test "trials with more packs than are needed don't count" {
   (search, room) = (packs_of(100_000, 200, [50.0]), steady(60.0, 100.0))
-  case = Case { ..plain_case(), volume: 1e-6 }
-  expect search.trial(case, room, Gel { packs: 200, conditioning: 50.0 }) fails RejectedTrial {
+  design = Design { ..plain_design(), volume: 1e-6 }
+  expect search.trial(design, room, Gel { packs: 200, conditioning: 50.0 }) fails RejectedTrial {
     rejection: :unbalanced(_, _),
     ..,
   }
 
-  expect search.best_trials(case, room)[0].outcome is :stays(_)
+  expect search.best_trials(design, room)[0].outcome is :stays(_)
 }
 
 // Each is a count of packs, and the lowest and highest humidity. Returns which of them is ordered.
@@ -189,9 +187,9 @@ fn Setup.search(self) -> Search {
   }
 }
 
-fn Setup.case(self, rows: Str) -> Case {
-  Case {
-    ..plain_case(),
+fn Setup.design(self, rows: Str) -> Design {
+  Design {
+    ..plain_design(),
     exchange_per_hour: if @is_slow { 0.005 } else { 0.2 },
     isotherm: isotherm_of(rows),
   }
@@ -203,7 +201,7 @@ fn Setup.room(self) -> Curve {
 
 // Runs the whole record, even after the case has left its range.
 fn Setup.guess(self, rows: Str, packs: Int, rh: F64) -> Curve {
-  case = Case { ..@case(rows), gel_grams: F64(100 * @hundreds_of_grams * packs) }
+  case = @design(rows).with_gel(F64(100 * @hundreds_of_grams * packs))
   air_rh = if @air_rh is some(given) { F64(given) } else { rh }
   simulation.simulate(case, @room(), Start { air_rh, gel_rh: rh }).humidity
 }
@@ -217,7 +215,7 @@ const silica = "0,0\n50,0.265\n100,0.355"
 test "a search finds what plain runs of every count do" (setup: Setup) {
   settle_hours: NonNegative = each(0.0, 0.3, 30.0)
   target = Target { range: usual, settle_hours }
-  trials = Search { ..setup.search(), target }.best_trials(setup.case(silica), setup.room())
+  trials = Search { ..setup.search(), target }.best_trials(setup.design(silica), setup.room())
   expect trials.map(trial => trial.gel.conditioning) == setup.search().conditionings
 
   var candidates = List<(Int, F64, Int)>()
@@ -253,7 +251,7 @@ test "where the rows end on the limits, a trial lasts until its plain run is rej
 ) {
   rows = "45,0.24\n50,0.265\n55,0.28"
   gel = Gel { packs: setup.max_packs, conditioning: F64(setup.conditionings[0]) }
-  trial = setup.search().trial(setup.case(rows), setup.room(), gel) catch rejected {
+  trial = setup.search().trial(setup.design(rows), setup.room(), gel) catch rejected {
     expect rejected.rejection == :gel_off_isotherm and not 45.0 <= gel.conditioning <= 55.0
     return
   }

@@ -12,6 +12,12 @@ const max_tries_per_reading = 10_000_000
 // The humidity of the case's air when the run begins, and the one that the gel was conditioned to.
 pub data Start { air_rh: F64, gel_rh: F64 }
 
+// If only one humidity is given, the other is the same. If neither is, both are the room's first.
+pub fn Start.with_defaults(air_rh: F64?, gel_rh: F64?, room: Curve) -> Start {
+  air = air_rh else gel_rh else room.first().y
+  Start { air_rh: air, gel_rh: gel_rh else air }
+}
+
 // Why a run has no result.
 pub type Rejection =
   | unbalanced(hours: F64, balance: Balance)

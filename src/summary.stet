@@ -1,6 +1,6 @@
 // Puts the conclusions of a run or a search, or the reason that it has none, into words.
 import ./excursion { Excursion, Target, is_outside }
-import ./model { Case }
+import ./isotherm { Isotherm }
 import ./search { Gel, RejectedTrial, Search, Trial }
 import ./simulation { Rejection, Run }
 import ./timeline { format_hours, format_rh }
@@ -92,12 +92,13 @@ fn of_trial(trial: Trial) -> Text {
   "Gel at {trial.gel.conditioning} % RH: {finding}"
 }
 
-pub fn of_rejected_trial(trial: RejectedTrial, case: Case) -> Text {
-  "with {packs(trial.gel)} at {trial.gel.conditioning} % RH, {of_rejection(trial.rejection, case)}"
+pub fn of_rejected_trial(trial: RejectedTrial, isotherm: Isotherm) -> Text {
+  reason = of_rejection(trial.rejection, isotherm)
+  "with {packs(trial.gel)} at {trial.gel.conditioning} % RH, {reason}"
 }
 
-pub fn of_rejection(rejection: Rejection, case: Case) -> Text {
-  coverage = case.isotherm.coverage()
+pub fn of_rejection(rejection: Rejection, isotherm: Isotherm) -> Text {
+  coverage = isotherm.coverage()
   rows = "the isotherm's rows, which cover {coverage.low} to {coverage.high} % RH"
   match rejection {
     :unbalanced(hours, water) => "water isn't conserved: by {hour(hours)}, "
