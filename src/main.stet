@@ -1,113 +1,17 @@
 import cli
 import io
 import system
-import ./curve { Curve, Range }
-import ./excursion { Target }
+import ./command_line { Mismatch, Options }
+import ./curve { Curve }
+import ./excursion
 import ./isotherm
-import ./model { Design, NonNegative, Positive }
+import ./model { Design, NonNegative }
 import ./room
 import ./rows { Refusal }
-import ./search { PackGrams, Packs, Search }
+import ./search { Search }
 import ./simulation { Run, Start }
 import ./summary
-import ./timeline { Interval }
-
-type Rh = F64 where 0.0 <= it <= 100.0, "must be from 0 to 100"
-
-data Numbers { values: List<F64> }
-
-Numbers is Shown {
-  fn text(self) -> Text { @values.map(value => "{value}").join(",") }
-}
-
-Numbers is FromText {
-  misfit = "has to be a number, or for a search a list such as 45,47.5,50"
-
-  fn read(text: Str) -> Numbers? {
-    var values = List<F64>()
-    for part in text.split(',') { values.push(try part.to_float()) }
-    Numbers { values }
-  }
-}
-
-type Conditionings = Numbers
-  where it.values.all(rh => 0.0 <= rh <= 100.0), "must be from 0 to 100",
-    it.values.size <= 10, "can't list more than ten conditionings",
-    it.values.all(rh => it.values.count(other => other == rh) == 1), "can't repeat a conditioning"
-
-// Simulates the humidity in a display case that's buffered by silica gel.
-data Options {
-  room: cli.File,  // the room's history, with columns hours and rh (%)
-  isotherm: cli.File,  // the gel's isotherm, with columns rh (%) and water (g per g of dry gel)
-  volume: Positive,  // air in the case, in cubic meters
-  leak: NonNegative,  // air changes per day
-  gel: NonNegative?,  // grams of dry gel (required, except in a search)
-  pack: PackGrams?,  // search for the fewest packs that are enough, each with this much dry gel
-  max_packs: Packs?,  // how many packs fit in the case, for a search
-  exchange: NonNegative,  // the gel's exchange rate, per hour
-  saturation: Positive,  // grams of water per cubic meter of saturated air: 17.3 at 20 C
-  safe_low: Rh,  // the lowest safe humidity
-  safe_high: Rh,  // the highest safe humidity
-  // hours from the room's first reading until the case is judged. With --gel-rh, --air-rh is needed
-  // if this is above 0
-  settle: NonNegative = 0.0,
-  air_rh: Rh?,  // the air's humidity at the start (default: --gel-rh, or the room's first)
-  // the humidity that the gel is conditioned to (default: the air's). A search needs it, and takes
-  // a list such as 45,47.5,50
-  gel_rh: Conditionings?,
-  every: Interval?,  // hours between the table's rows (default: enough for about a screenful)
-  csv: Bool,         // print the table as CSV, and the summary on standard error
-}
-  where safe_low < safe_high, "--safe-low must be below --safe-high",
-    gel is none or pack is none and max_packs is none, "--gel can't go with --pack or --max-packs",
-    (pack is none) == (max_packs is none), "--pack and --max-packs are needed together",
-    gel is not none or pack is not none, "--gel is needed, or --pack and --max-packs for a search",
-    pack is none or gel_rh is not none, "--gel-rh is needed with --pack and --max-packs",
-    pack is not none or (gel_rh?.values.size else 1) == 1,
-    "--gel-rh can only be a list with --pack and --max-packs",
-    settle == 0.0 or gel_rh is none or air_rh is not none,
-    "--air-rh is needed with --settle and --gel-rh: give the air's humidity when the case is closed"
-
-Options is cli.Cli {
-  room as "--room CSV",
-  isotherm as "--isotherm CSV",
-  volume as "--volume M3",
-  leak as "--leak PER_DAY",
-  gel as "--gel GRAMS",
-  pack as "--pack GRAMS",
-  max_packs as "--max-packs N",
-  exchange as "--exchange PER_HOUR",
-  saturation as "--saturation G_PER_M3",
-  safe_low as "--safe-low RH",
-  safe_high as "--safe-high RH",
-  settle as "--settle HOURS",
-  air_rh as "--air-rh RH",
-  gel_rh as "--gel-rh RH"
-}
-
-fn Options.target(self) -> Target {
-  claim result.range == Range { low: @safe_low, high: @safe_high }
-    and result.settle_hours == @settle
-
-  Target { range: Range { low: @safe_low, high: @safe_high }, settle_hours: @settle }
-}
-
-fn Options.search(self) -> Search? {
-  Search {
-    pack: try @pack,
-    max_packs: try @max_packs,
-    conditionings: (try @gel_rh).values,
-    air_rh: @air_rh,
-    target: @target(),
-  }
-}
-
-spec fn Options.describes(self, design: Design) -> Bool {
-  design.volume == @volume
-    and design.saturation == @saturation
-    and design.leak_per_day == @leak
-    and design.exchange_per_hour == @exchange
-}
+import ./timeline
 
 type Failure =
   | refused(file: Text, Refusal)
@@ -190,6 +94,7 @@ fn run(options: Options) {
     if options.csv { Stderr.write returned :done } else { io.with_stdout returned _ }
   }
 
+  job = options.job()
   record = room.parse(io.read(options.room.path())) catch Refusal(refusal) {
     fail Failure.refused("{options.room}", refusal)
   }
@@ -209,12 +114,13 @@ fn run(options: Options) {
     isotherm: table,
   }
 
-  if options.search() is some(wanted) { return run_search(options, wanted, design, record) }
-
-  grams = options.gel else panic("the options have --gel if they aren't a search")
-  start = Start.with_defaults(options.air_rh, options.gel_rh?.values[0], record)
-  result = plain_run(design, grams, record, start)
-  print_run(options, result, record, "")
+  match job {
+    :search(wanted) => run_search(options, wanted, design, record)
+    :plain_run(gel_grams, gel_rh) => {
+      start = Start.with_defaults(options.air_rh, gel_rh, record)
+      print_run(options, plain_run(design, gel_grams, record, start), record, "")
+    }
+  }
 }
 
 fn run_search(options: Options, wanted: Search, design: Design, record: Curve) {
@@ -293,6 +199,7 @@ fn main() -> u8 {
   options = cli.read<Options>("casehum", reject_repeats: true) catch e { return cli.report(e) }
   run(options) catch e {
     match e {
+      Mismatch(mismatch) => return cli.report(cli.invalid("casehum", mismatch.message))
       Failure(:refused(file, refusal)) => {
         for reason in refusal.reasons { complain("{file}: {reason}") }
         return 1

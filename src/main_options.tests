@@ -1,6 +1,6 @@
 // Which options the command accepts, and how it refuses the others.
 import server/scenarios { run_command }
-import ./main { failure, gallery, help_text, simple }
+import ./main { Setup, failure, gallery, help_text, simple }
 
 with scenarios
 
@@ -53,6 +53,14 @@ test "options that make neither a run nor a search are named" {
   )
   result = simple.run(options)
   expect result.exit_code == 2 and result.stdout == "" and result.stderr.contains(message)
+}
+
+test "of several faults in the options, only the first is reported" {
+  options = "--gel 25 --gel-rh 45,50 --settle 1"
+  expect Setup { ..simple, safe_low: 60.0 }.run(options)
+    == failure(2, "--safe-low must be below --safe-high (see --help)")
+  expect simple.run(options)
+    == failure(2, "--gel-rh can only be a list with --pack and --max-packs (see --help)")
 }
 
 test "the largest pack, count and list are accepted" {
