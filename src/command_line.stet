@@ -1,9 +1,11 @@
 // The command's options, and the job that they ask for. The comments on Options are the --help.
 import cli
-import ./curve { Range }
+import ./curve { Curve, Range }
 import ./excursion { Target }
+import ./isotherm { Isotherm }
 import ./model { Design, NonNegative, Positive }
 import ./search { PackGrams, Packs, Search }
+import ./simulation { Start }
 import ./timeline { Interval }
 
 pub type Rh = F64 where 0.0 <= it <= 100.0, "must be from 0 to 100"
@@ -77,6 +79,16 @@ pub fn Options.target(self) -> Target {
   Target { range: Range { low: @safe_low, high: @safe_high }, settle_hours: @settle }
 }
 
+pub fn Options.design(self, take isotherm: Isotherm) -> Design {
+  Design {
+    volume: @volume,
+    saturation: @saturation,
+    leak_per_day: @leak,
+    exchange_per_hour: @exchange,
+    isotherm,
+  }
+}
+
 pub type Job = plain_run(gel_grams: NonNegative, gel_rh: F64?) | search(Search)
 
 // Why options that are each valid don't make a job together.
@@ -120,4 +132,24 @@ pub spec fn Options.describes(self, design: Design) -> Bool {
     and design.saturation == @saturation
     and design.leak_per_day == @leak
     and design.exchange_per_hour == @exchange
+}
+
+// The run has any gel and starting humidities that the user gave. It settles from the user's own
+// air or the room's, and never from a guess that the air is already like the gel.
+pub spec fn Options.asks_for_run(self, gel_grams: F64, record: Curve, start: Start) -> Bool {
+  (if @gel is some(given) { gel_grams == given })
+    and (if @air_rh is some(rh) { start.air_rh == rh })
+    and (if @gel_rh is some(listed) { listed.values.has(start.gel_rh) })
+    and if @settle > 0.0 { identical(start.air_rh, @air_rh else record.points[0].y) }
+}
+
+// The search is of the user's packs, conditionings, range and settling time. It only settles from
+// the user's own air, since with no `air_rh` it would guess that the air is already like the gel.
+pub spec fn Options.asks_for_search(self, wanted: Search) -> Bool {
+  @pack == wanted.pack
+    and @max_packs == wanted.max_packs
+    and identical(@gel_rh?.values, wanted.conditionings)
+    and identical(@air_rh, wanted.air_rh)
+    and wanted.target == @target()
+    and if @settle > 0.0 { wanted.air_rh is not none }
 }

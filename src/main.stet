@@ -19,70 +19,31 @@ type Failure =
   | settle_too_long(record_hours: F64)
 
 // No results are printed without a run or a search that passed its checks.
-claim before io.with_stdout(_) { plain_run returned _ or Search.best_trials returned _ }
+claim before io.with_stdout(_) { full_run returned _ or Search.best_trials returned _ }
 
 claim never uses Stdout except [io.with_stdout, cli.read, cli.report]
 
 fn run(options: Options) {
   // A run or a search is of the user's own case and files.
-  claim before plain_run(design, _, record, _) {
-    options.describes(design)
-      and any isotherm.parse(_) returned table { identical(design.isotherm, table) }
-      and any room.parse(_) returned readings { identical(record, readings) }
-  }
+  claim before full_run(design, _, record, _) { are_users_inputs(options, design, record) }
+  claim before Search.best_trials(_, design, record) { are_users_inputs(options, design, record) }
+  claim before room.parse(contents) { was_read(options.room, contents) }
+  claim before isotherm.parse(contents) { was_read(options.isotherm, contents) }
 
-  claim before Search.best_trials(_, design, record) {
-    options.describes(design)
-      and any isotherm.parse(_) returned table { identical(design.isotherm, table) }
-      and any room.parse(_) returned readings { identical(record, readings) }
-  }
-
-  claim before room.parse(file) {
-    any io.read(path, _) returned bytes { path == options.room.path() and file == bytes }
-  }
-
-  claim before isotherm.parse(file) {
-    any io.read(path, _) returned bytes { path == options.isotherm.path() and file == bytes }
-  }
-
-  // A run has any gel and starting humidities that the user gave.
-  claim before plain_run(_, gel_grams, _, start) {
-    (if options.gel is some(given) { gel_grams == given })
-      and (if options.air_rh is some(rh) { start.air_rh == rh })
-      and if options.gel_rh is some(listed) { listed.values.has(start.gel_rh) }
-  }
-
-  // A search is of the user's packs, conditionings, range and settling time.
-  claim before Search.best_trials(wanted, _, _) {
-    options.pack == wanted.pack
-      and options.max_packs == wanted.max_packs
-      and identical(options.gel_rh?.values, wanted.conditionings)
-      and identical(options.air_rh, wanted.air_rh)
-      and wanted.target == options.target()
-  }
-
-  // A case settles from the user's own air or the room's, and never from a guess that it's already
-  // like the gel, which is what a search with no `air_rh` would make.
-  claim before plain_run(_, _, record, start) {
-    if options.settle > 0.0 {
-      identical(start.air_rh, options.air_rh else record.points[0].y)
-    }
-  }
-
-  claim before Search.best_trials(wanted, _, _) {
-    if options.settle > 0.0 { wanted.air_rh is not none }
-  }
+  // It's the one that the user asked for.
+  claim before full_run(_, grams, record, start) { options.asks_for_run(grams, record, start) }
+  claim before Search.best_trials(wanted, _, _) { options.asks_for_search(wanted) }
 
   // The table and the verdict are that run's, and the verdict is about the user's target.
   claim before timeline.write(shown, room_shown, _, _, _) {
-    any plain_run(_, _, record, _) returned finished {
+    any full_run(_, _, record, _) returned finished {
       identical(shown, finished.humidity) and identical(room_shown, record)
     }
   }
 
   claim before summary.of_run(judged, target) {
     target == options.target()
-      and any plain_run(_, _, _, _) returned finished { identical(judged, finished) }
+      and any full_run(_, _, _, _) returned finished { identical(judged, finished) }
   }
 
   // A run isn't finished until its table and its summary have been written.
@@ -95,6 +56,26 @@ fn run(options: Options) {
   }
 
   job = options.job()
+  (design, record) = read_inputs(options)
+  check_settling_time(options.settle, record)
+  match job {
+    :plain_run(gel_grams, gel_rh) => run_plain(options, gel_grams, gel_rh, design, record)
+    :search(wanted) => run_search(options, wanted, design, record)
+  }
+}
+
+spec fn are_users_inputs(options: Options, design: Design, record: Curve) -> Bool {
+  options.describes(design)
+    and any isotherm.parse(_) returned table { identical(design.isotherm, table) }
+    and any room.parse(_) returned readings { identical(record, readings) }
+}
+
+spec fn was_read(file: cli.File, contents: [u8]) -> Bool {
+  any io.read(path, _) returned bytes { path == file.path() and contents == bytes }
+}
+
+// Returns the user's case, and the room's record.
+fn read_inputs(options: Options) -> (Design, Curve) {
   record = room.parse(io.read(options.room.path())) catch Refusal(refusal) {
     fail Failure.refused("{options.room}", refusal)
   }
@@ -103,24 +84,17 @@ fn run(options: Options) {
     fail Failure.refused("{options.isotherm}", refusal)
   }
 
+  (options.design(table), record)
+}
+
+fn check_settling_time(settle_hours: F64, record: Curve) {
   record_hours = room.length(record)
-  if options.settle >= record_hours { fail Failure.settle_too_long(record_hours) }
+  if settle_hours >= record_hours { fail Failure.settle_too_long(record_hours) }
+}
 
-  design = Design {
-    volume: options.volume,
-    saturation: options.saturation,
-    leak_per_day: options.leak,
-    exchange_per_hour: options.exchange,
-    isotherm: table,
-  }
-
-  match job {
-    :search(wanted) => run_search(options, wanted, design, record)
-    :plain_run(gel_grams, gel_rh) => {
-      start = Start.with_defaults(options.air_rh, gel_rh, record)
-      print_run(options, plain_run(design, gel_grams, record, start), record, "")
-    }
-  }
+fn run_plain(options: Options, grams: NonNegative, gel_rh: F64?, design: Design, record: Curve) {
+  start = Start.with_defaults(options.air_rh, gel_rh, record)
+  print_run(options, full_run(design, grams, record, start), record, "")
 }
 
 fn run_search(options: Options, wanted: Search, design: Design, record: Curve) {
@@ -134,7 +108,7 @@ fn run_search(options: Options, wanted: Search, design: Design, record: Curve) {
   // What's printed with an order is a plain run of that gel, which is safe once it has settled.
   claim before print_run(_, shown, _, _) {
     wanted.target.is_met(shown.humidity) and any summary.of_search(_, _, chosen) returned _ {
-      chosen is some(ordered) and any plain_run(_, grams, _, start) returned finished {
+      chosen is some(ordered) and any full_run(_, grams, _, start) returned finished {
         identical(shown, finished)
           and grams == F64(ordered.packs * wanted.pack)
           and identical(start.gel_rh, ordered.conditioning)
@@ -156,7 +130,7 @@ fn run_search(options: Options, wanted: Search, design: Design, record: Curve) {
 
   // The order is run again as a plain run, so that its table and summary can't differ from one's.
   start = Start.with_defaults(wanted.air_rh, gel.conditioning, record)
-  result = plain_run(design, F64(wanted.grams(gel)), record, start)
+  result = full_run(design, F64(wanted.grams(gel)), record, start)
   if excursion.first(result.humidity, wanted.target) is not none {
     panic("a trial takes the same steps as a plain run")
   }
@@ -164,7 +138,8 @@ fn run_search(options: Options, wanted: Search, design: Design, record: Curve) {
   print_run(options, result, record, findings)
 }
 
-fn plain_run(design: Design, gel_grams: NonNegative, record: Curve, start: Start) -> Run {
+// Simulates the whole record, and puts any rejection into words.
+fn full_run(design: Design, gel_grams: NonNegative, record: Curve, start: Start) -> Run {
   claim if succeeds {
     identical(result, simulation.simulate(design.with_gel(gel_grams), record, start))
   }
