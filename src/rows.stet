@@ -20,9 +20,6 @@ pub table Column | low: F64        | high: F64       | expected: Str {
 const line_break_fault =
   "a cell runs over more than one line, so remove its line break or any ditto marks"
 
-// This has a byte-order mark, which would pass for a line of headings with no zero byte in it.
-const utf16_empty_first_line: [u8] = [0xff, 0xfe, '\n', 0]
-
 // Columns are found by their headings, and any others are ignored. Numbers and our headings are
 // ASCII, so the encoding of the rest doesn't matter.
 pub fn read(file: [u8], x: Column, y: Column) -> List<Row> {
@@ -32,24 +29,10 @@ pub fn read(file: [u8], x: Column, y: Column) -> List<Row> {
     }
   }
 
-  // A workbook or UTF-16 would otherwise be refused with a puzzling complaint about its CSV.
-  text = file.utf8_lossy()
-  if heading_line(text).has(0) or file.starts_with(utf16_empty_first_line) {
-    fail Refusal { reasons: ["it isn't plain text, so save it as CSV in UTF-8"] }
-  }
-
-  read_csv(text, x, y) catch csv.ParseError(e) { fail Refusal { reasons: ["{e}"] } }
+  read_csv(file, x, y) catch csv.ParseError(e) { fail Refusal { reasons: ["{e}"] } }
 }
 
-// Returns the line on which the first written row starts, even if that row is refused.
-fn heading_line(text: Str) -> Str {
-  var reader = csv.reader(text, ',')
-  has_headings = next_written_row(edit reader) catch _ { true }
-  if not has_headings { return "" }
-  text.split('\n').get(reader.line - 1) else panic("a row starts on one of the text's lines")
-}
-
-fn read_csv(text: Str, x: Column, y: Column) -> List<Row> {
+fn read_csv(file: [u8], x: Column, y: Column) -> List<Row> {
   // No line of an accepted file is hidden inside a cell, in any row or column.
   claim if succeeds {
     every csv.Reader.next(reached) returned is_row {
@@ -57,14 +40,16 @@ fn read_csv(text: Str, x: Column, y: Column) -> List<Row> {
     }
   }
 
+  text = file.utf8_lossy()
   var reader = csv.reader(text, ',')
-  has_headings = next_written_row(edit reader)
-  headings = if has_headings { reader.row.map(name => name.trim().lower_ascii()) } else { [] }
+  headings = read_headings(edit reader, file)
   (some(x_at), some(y_at)) = (find_column(headings, x), find_column(headings, y))
     else fail Refusal { reasons: ["the first row must have the headings {x.name} and {y.name}"] }
 
   var rows = List<Row>(), reasons = List<Text>()
   while next_written_row(edit reader) {
+    check_one_line(reader)
+
     // A decimal comma, for one, would put a row's numbers under the wrong headings.
     if reader.row.size != headings.size {
       fail csv.ParseError { line: reader.line, kind: :wrong_cell_count }
@@ -81,6 +66,42 @@ fn read_csv(text: Str, x: Column, y: Column) -> List<Row> {
   rows
 }
 
+// Returns the first written row in lower case, or no headings if every row is blank.
+fn read_headings(edit reader: csv.Reader, file: [u8]) -> List<Text> {
+  has_headings = next_written_row(edit reader) catch invalid_csv {
+    // A workbook is seldom valid CSV, but a complaint about its quotes would be puzzling.
+    check_plain_text(file, reader.line)
+    fail invalid_csv
+  }
+
+  if not has_headings { return [] }
+  check_plain_text(file, reader.line)
+  check_one_line(reader)
+  reader.row.map(name => name.trim().lower_ascii())
+}
+
+// Refuses a workbook or UTF-16, which shows as a zero byte on the line where the headings start.
+fn check_plain_text(file: [u8], heading_line: Int) {
+  line = file.split('\n').get(heading_line - 1) else panic("a row starts on a line of its file")
+
+  // If UTF-16 starts with an empty line, its byte-order mark (ff fe) is all that comes before the
+  // line feed. The mark then passes for the headings, and the first zero is on the next line.
+  is_mark_alone = file.starts_with([0xff, 0xfe, '\n', 0])
+  if line.has(0) or is_mark_alone {
+    fail Refusal { reasons: ["it isn't plain text, so save it as CSV in UTF-8"] }
+  }
+}
+
+// Refuses a row with a line break in a cell. CSV allows that, but two ditto marks would then make
+// one cell of the lines between them.
+fn check_one_line(reader: csv.Reader) {
+  claim succeeds == is_one_line(reader.row)
+
+  if reader.row.any(cell => cell.bytes.any(byte => byte is '\n' | '\r')) {
+    fail Refusal { reasons: ["row {reader.row_number}: {line_break_fault}"] }
+  }
+}
+
 // Returns false if only blank rows are left.
 fn next_written_row(edit reader: csv.Reader) -> Bool {
   // It never stops on a blank row, and never goes past one that has anything written in it.
@@ -91,19 +112,7 @@ fn next_written_row(edit reader: csv.Reader) -> Bool {
     }
   }
 
-  // Each row that it stops on or skips is a single line.
-  claim if succeeds {
-    every csv.Reader.next(reached) returned is_row {
-      if is_row { is_one_line(reached.row) }
-    }
-  }
-
   while reader.next() {
-    // CSV allows this, but two ditto marks would then make one cell of the lines between them.
-    if reader.row.any(cell => cell.bytes.any(byte => byte is '\n' | '\r')) {
-      fail Refusal { reasons: ["row {reader.row_number}: {line_break_fault}"] }
-    }
-
     if not reader.row.all(cell => cell.bytes.all(byte => byte is ' ' | '\t')) { return true }
   }
 
