@@ -24,23 +24,6 @@ test "a case can start outside" {
     == Excursion { hours: 7.0, side: :below, is_already_outside: true }
 }
 
-test "a case is inside until the time that's found, and at a limit then" (rest: List<(u8, Rh)>) {
-  var pairs: List<(F64, F64)> = [(-100.0, 50.0)], hours = -100.0
-  for (gap, rh) in rest {
-    hours += F64(gap) + 0.01
-    pairs.push((hours, 42.0 + F64(rh) * 0.16))
-  }
-
-  humidity = curve_of(pairs)
-  found = first_outside(pairs)
-  until = humidity.range(-100.0, found?.hours else hours)
-  expect until.low > 44.99989 and until.high < 55.00011
-  if found is some(exit) {
-    limit = if exit.side == :below { 44.9999 } else { 55.0001 }
-    expect humidity.at(exit.hours).is_near(limit, 1e-7) and not exit.is_already_outside
-  }
-}
-
 test "a step too long to measure still has a time" {
   expect first_outside([(-1e308, 55.0 + 1e-4), (1e308, 60.0)])?.hours == -1e308
 }
@@ -69,31 +52,51 @@ test "a case can settle from above and leave below in one step" {
     and not found.is_already_outside
 }
 
-test "once settled, a case is inside until the time that's found" (
-  first_rh: Rh,
-  rest: List<(u8, Rh)>,
-  share: u8,
-) {
-  var pairs: List<(F64, F64)> = [(-100.0, 42.0 + F64(first_rh) * 0.16)], hours = -100.0
+// From 42 to 58 % RH, so a little beyond each limit.
+fn near_range(rh: Rh) -> F64 { 42.0 + F64(rh) * 0.16 }
+
+// Starts at hour -100. Each of the rest is a gap in hours, and the humidity after it.
+fn wandering(first_rh: F64, rest: [(u8, Rh)]) -> List<(F64, F64)> {
+  var pairs: List<(F64, F64)> = [(-100.0, first_rh)], hours = -100.0
   for (gap, rh) in rest {
     hours += F64(gap) + 0.01
-    pairs.push((hours, 42.0 + F64(rh) * 0.16))
+    pairs.push((hours, near_range(rh)))
   }
 
-  settle_hours = (hours + 100.0) * F64(share) / 256.0
-  (humidity, settled) = (curve_of(pairs), settle_hours - 100.0)
-  found = first_outside(pairs, settle_hours)
-  if not 44.9999 <= humidity.at(settled) <= 55.0001 {
-    side = if humidity.at(settled) < 50.0 { Side.below } else { Side.above }
-    expect found == Excursion { hours: settled, side, is_already_outside: true }
-    return
-  }
+  pairs
+}
 
-  until = humidity.range(settled, found?.hours else hours)
+// For a case that's inside when its settling time ends.
+fn expect_inside_until_found(pairs: [(F64, F64)], settle_hours: NonNegative) {
+  (humidity, found) = (curve_of(pairs), first_outside(pairs, settle_hours))
+  settled = humidity.first().x + settle_hours
+  until = humidity.range(settled, found?.hours else humidity.last().x)
   expect until.low > 44.99989 and until.high < 55.00011
   if found is some(exit) {
     limit = if exit.side == :below { 44.9999 } else { 55.0001 }
     expect humidity.at(exit.hours).is_near(limit, 1e-7)
     expect exit.hours >= settled and not exit.is_already_outside
+  }
+}
+
+test "a case is inside until the time that's found, and at a limit then" (rest: List<(u8, Rh)>) {
+  expect_inside_until_found(wandering(50.0, rest), 0.0)
+}
+
+test "once settled, a case is inside until the time that's found" (
+  first_rh: Rh,
+  rest: List<(u8, Rh)>,
+  share: u8,
+) {
+  pairs = wandering(near_range(first_rh), rest)
+  humidity = curve_of(pairs)
+  settle_hours = (humidity.last().x + 100.0) * F64(share) / 256.0
+  settled = settle_hours - 100.0
+  if 44.9999 <= humidity.at(settled) <= 55.0001 {
+    expect_inside_until_found(pairs, settle_hours)
+  } else {
+    side = if humidity.at(settled) < 50.0 { Side.below } else { Side.above }
+    expect first_outside(pairs, settle_hours)
+      == Excursion { hours: settled, side, is_already_outside: true }
   }
 }

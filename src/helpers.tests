@@ -1,11 +1,23 @@
 import ./curve { Curve, Point }
 import ./isotherm { Isotherm }
 import ./model { Case, Design }
+import ./rows { Refusal }
 
 pub fn curve_of(pairs: [(F64, F64)]) -> Curve {
   var result = Curve(Point { x: pairs[0].0, y: pairs[0].1 })
   for (x, y) in pairs[1..] { result.push(Point { x, y }) }
   result
+}
+
+// A room that stays at one humidity for this many hours.
+pub fn steady(rh: F64, hours: F64, first_hour: F64 = 0.0) -> Curve {
+  curve_of([(first_hour, rh), (first_hour + hours, rh)])
+}
+
+// The reasons that a file is refused for, of which there are none if it's accepted.
+pub fn refusal<T>(parse: fn([u8]) -> T fails Refusal, file: [u8]) -> List<Text> {
+  _ = parse(file) catch e { return e.reasons }
+  []
 }
 
 pub fn isotherm_of(lines: Str) -> Isotherm {
@@ -27,6 +39,9 @@ pub fn plain_design() -> Design {
 pub fn plain_case() -> Case { plain_design().with_gel(1000.0) }
 
 pub type Rh = Int where 0 <= it <= 100
+
+// An isotherm of two straight lines, which meet at 50 % RH.
+pub const kinked = "0,0\n50,0.265\n100,0.355"
 
 pub table Shape | lines: Str {
   straight      | "0,0\n100,0.4"

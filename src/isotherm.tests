@@ -1,9 +1,6 @@
-const water_rule = "water must be a number from 0 to 2, in grams per gram of dry gel, not percent"
+import ./helpers { refusal }
 
-fn refusal(text: Str) -> List<Text> {
-  _ = parse(text) catch e { return e.reasons }
-  []
-}
+const water_rule = "water must be a number from 0 to 2, in grams per gram of dry gel, not percent"
 
 test "an isotherm may be level in places, and needn't cover every humidity" {
   isotherm = parse("rh,water\n20,0.125\n40,0.25\n80,0.25\n")
@@ -13,35 +10,35 @@ test "an isotherm may be level in places, and needn't cover every humidity" {
 }
 
 test "each decrease is named, however small" {
-  expect refusal("rh,water\n0,0.01\n20,0\n\n40,0.2\n60,0.3\n80,0.299999999999\n") == [
+  expect refusal(parse, "rh,water\n0,0.01\n20,0\n\n40,0.2\n60,0.3\n80,0.299999999999\n") == [
     "rows 2 and 3: the isotherm decreases, from 0.01 g/g at 0 % RH to 0 g/g at 20 % RH",
     "rows 6 and 7: the isotherm decreases, from 0.3 g/g at 60 % RH to 0.299999999999 g/g at 80 % RH",
   ]
 }
 
 test "a decrease can't hide behind a blank row" {
-  expect refusal("rh,water\n0,0\n50,0.265\n,\n60,0.25\n100,0.355\n")
+  expect refusal(parse, "rh,water\n0,0\n50,0.265\n,\n60,0.25\n100,0.355\n")
     == ["rows 3 and 5: the isotherm decreases, from 0.265 g/g at 50 % RH to 0.25 g/g at 60 % RH"]
 }
 
 test "a decrease can't hide in rows that are out of order, or that share a humidity" {
-  expect refusal("rh,water\n60,0.1\n40,0.2\n40,0.3\n") == [
+  expect refusal(parse, "rh,water\n60,0.1\n40,0.2\n40,0.3\n") == [
     "rows 2 and 3: rh must rise, but goes from 60 to 40",
     "rows 3 and 4: rh must rise, but goes from 40 to 40",
   ]
 }
 
 test "gel can't hold less than no water" {
-  expect refusal("rh,water\n0,-0.1\n50,0.2\n") == ["row 2: {water_rule}"]
+  expect refusal(parse, "rh,water\n0,-0.1\n50,0.2\n") == ["row 2: {water_rule}"]
 }
 
 test "gel may hold twice its weight, and no more" {
   expect parse("rh,water\n0,0\n100,2\n").water_at(100.0) == 2.0
-  expect refusal("rh,water\n0,0\n50,1\n100,2.001\n") == ["row 4: {water_rule}"]
+  expect refusal(parse, "rh,water\n0,0\n50,1\n100,2.001\n") == ["row 4: {water_rule}"]
 }
 
 test "too much water is named in its turn with the other bad cells" {
-  expect refusal("rh,water\n0,\n101,26.5\n60,30%\nwet,0.3\n100,35.5\n") == [
+  expect refusal(parse, "rh,water\n0,\n101,26.5\n60,30%\nwet,0.3\n100,35.5\n") == [
     "row 2: {water_rule}",
     "row 3: rh must be a number from 0 to 100",
     "row 3: {water_rule}",
@@ -63,7 +60,7 @@ test "exactly the offending rows are named" (first: Level, second: Level, more: 
     if i > 0 and level < levels[i - 1] { expected.push("rows {i + 1} and {i + 2}") }
   }
 
-  expect refusal(text).map(reason => "{reason.cut(':').0}") == expected
+  expect refusal(parse, text).map(reason => "{reason.cut(':').0}") == expected
 }
 
 type Tenths = Int where -5 <= it <= 40
@@ -77,8 +74,8 @@ test "exactly the rows that no gel could hold are named" (waters: List<Tenths>) 
 
   // Other faults are only reported if there's no bad cell.
   if expected.is_empty() {
-    expect not refusal(text).any(reason => reason.contains(water_rule))
+    expect not refusal(parse, text).any(reason => reason.contains(water_rule))
   } else {
-    expect refusal(text) == expected
+    expect refusal(parse, text) == expected
   }
 }

@@ -1,6 +1,7 @@
 // Tests of a plain run, and the helpers that the main_*.tests files share. They all run the real
 // main on a simulated machine.
 import server/scenarios { CommandResult, run_command }
+import ./helpers { kinked }
 
 with scenarios
 
@@ -33,7 +34,7 @@ pub const simple = Setup {
 pub fn gallery(record: Str) -> Setup {
   Setup {
     room: record.bytes,
-    isotherm: "rh,water\n0,0\n50,0.265\n100,0.355\n",
+    isotherm: concat(["rh,water\n", kinked, "\n"]),
     volume: 0.5,
     saturation: 17.3,
     leak: 2.0,

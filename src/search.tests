@@ -1,7 +1,10 @@
-import ./helpers { curve_of, isotherm_of, plain_design }
+import ./helpers { curve_of, isotherm_of, kinked, plain_design, steady }
 import ./model { NonNegative }
 
 const usual = Range { low: 45.0, high: 55.0 }
+
+// In a record that starts at this hour, how long a trial lasts differs from the hour that it ends.
+const late_start = 1000.0
 
 // Each 25 g of its gel holds as much as its air, and keeps up with it.
 fn quick_design() -> Design { Design { ..plain_design(), exchange_per_hour: 1e6 } }
@@ -10,11 +13,10 @@ fn packs_of(pack: PackGrams, max_packs: Packs, conditionings: List<F64>) -> Sear
   Search { pack, max_packs, conditionings, air_rh: none, target: Target { range: usual } }
 }
 
-fn steady(rh: F64, hours: F64) -> Curve { curve_of([(1000.0, rh), (1000.0 + hours, rh)]) }
-
 // From 50 % RH, n packs last for 24 (n + 1) ln 2 hours: 99.8 with five, and 116.4 with six.
 test "the fewest packs are found, up to as many as fit" {
-  [trial] = packs_of(25, each(6, 7, 200), [50.0]).best_trials(quick_design(), steady(60.0, 100.0))
+  [trial] = packs_of(25, each(6, 7, 200), [50.0])
+      .best_trials(quick_design(), steady(60.0, 100.0, late_start))
     else panic("there's one conditioning")
   :stays(seen) = trial.outcome else panic("it's enough")
   expect trial.gel.packs == 6 and seen.low == 50.0
@@ -22,7 +24,7 @@ test "the fewest packs are found, up to as many as fit" {
 }
 
 test "if none is enough, the best is the one that lasts longest from the record's start" {
-  trial = packs_of(25, 5, [50.0]).best_trials(quick_design(), steady(40.0, 100.0))[0]
+  trial = packs_of(25, 5, [50.0]).best_trials(quick_design(), steady(40.0, 100.0, late_start))[0]
   expect trial.gel.packs == 5
   expect trial.outcome is :leaves(lasted, :below) and lasted.is_near(144.0 * 2.0.ln(), 0.01)
 }
@@ -31,12 +33,12 @@ test "if none is enough, the best is the one that lasts longest from the record'
 test "the trial that lasts longest needn't have the most packs" {
   search = Search { ..packs_of(100, 5, [70.0]), air_rh: 50.0 }
   sealed = Design { ..plain_design(), leak_per_day: 0.0 }
-  expect search.best_trials(sealed, steady(50.0, 100.0))[0].gel.packs == 1
+  expect search.best_trials(sealed, steady(50.0, 100.0, late_start))[0].gel.packs == 1
 }
 
 // The room floods the case in a few seconds, and each pack holds it off for a few microseconds.
 test "trials that last equally long, to 0.001 hours, go to fewer packs" {
-  (search, room) = (packs_of(1, 5, [50.0]), steady(100.0, 1.0))
+  (search, room) = (packs_of(1, 5, [50.0]), steady(100.0, 1.0, late_start))
   design = Design { ..plain_design(), leak_per_day: 1000.0 }
   :leaves(one, _) =
     search.trial(design, room, Gel { packs: 1, conditioning: 50.0 }).outcome else panic("it leaves")
@@ -48,7 +50,7 @@ test "trials that last equally long, to 0.001 hours, go to fewer packs" {
 test "a count that works is found between too little and too much" {
   search = Search { ..packs_of(400, 200, [62.0]), air_rh: 50.0 }
   design = Design { ..plain_design(), leak_per_day: 2.0, exchange_per_hour: 0.005 }
-  room = steady(35.0, 240.0)
+  room = steady(35.0, 240.0, late_start)
   best = search.best_trials(design, room)[0]
   expect best.gel.packs == 2 and best.outcome is :stays(_)
   expect search.trial(design, room, Gel { packs: 100, conditioning: 62.0 }).outcome
@@ -56,7 +58,7 @@ test "a count that works is found between too little and too much" {
 }
 
 test "the air starts at each conditioning, unless its humidity is given" {
-  (search, room) = (packs_of(1, 3, [40.0, 50.0]), steady(50.0, 1.0))
+  (search, room) = (packs_of(1, 3, [40.0, 50.0]), steady(50.0, 1.0, late_start))
   expect search.best_trials(plain_design(), room).map(trial => trial.outcome is :starts_outside)
     == [true, false]
   expect Search { ..search, air_rh: 50.0 }.best_trials(plain_design(), room)
@@ -68,12 +70,13 @@ fn measured_to(rh: F64) -> Design {
 }
 
 test "too little gel is just not enough, though the case would go beyond the rows" {
-  trial = packs_of(25, 9, [50.0]).best_trials(measured_to(each(55.0, 56.0)), steady(60.0, 100.0))[0]
+  trial = packs_of(25, 9, [50.0])
+    .best_trials(measured_to(each(55.0, 56.0)), steady(60.0, 100.0, late_start))[0]
   expect trial.gel.packs == 6 and trial.outcome is :stays(_)
 }
 
 fn rejected_trial(search: Search, design: Design) -> RejectedTrial {
-  _ = search.best_trials(design, steady(60.0, 100.0)) catch rejected { return rejected }
+  _ = search.best_trials(design, steady(60.0, 100.0, late_start)) catch rejected { return rejected }
   panic("the search wasn't rejected")
 }
 
@@ -94,7 +97,7 @@ fn Search.settling(self, air_rh: F64, settle_hours: NonNegative) -> Search {
 
 // In a sealed case, n packs take the air to 50 + 18 / (n + 1) % RH: 56 with two, 54.5 with three.
 test "more packs may settle where fewer don't, and the settling time is left out of what's seen" {
-  (sealed, room) = (Design { ..quick_design(), leak_per_day: 0.0 }, steady(50.0, 100.0))
+  (sealed, room) = (Design { ..quick_design(), leak_per_day: 0.0 }, steady(50.0, 100.0, late_start))
   expect packs_of(25, 2, [50.0]).settling(68.0, 1.0).best_trials(sealed, room)[0].outcome
     == :not_settled
 
@@ -108,7 +111,7 @@ test "more packs may settle where fewer don't, and the settling time is left out
 test "the best trial is one that settled, between too few packs and too many" {
   search = packs_of(25, 9, [20.0]).settling(60.0, 1.0)
   design = Design { ..plain_design(), leak_per_day: 0.0, exchange_per_hour: 0.1 }
-  room = steady(50.0, 100.0)
+  room = steady(50.0, 100.0, late_start)
   expect search.trial(design, room, Gel { packs: each(1, 9), conditioning: 20.0 }).outcome
     == :not_settled
 
@@ -124,7 +127,7 @@ test "a trial that's beyond the rows while it settles rejects the search" {
 
 // Rounding loses water once there's enough gel in a tiny case.
 test "trials with more packs than are needed don't count" {
-  (search, room) = (packs_of(100_000, 200, [50.0]), steady(60.0, 100.0))
+  (search, room) = (packs_of(100_000, 200, [50.0]), steady(60.0, 100.0, late_start))
   design = Design { ..plain_design(), volume: 1e-6 }
   expect search.trial(design, room, Gel { packs: 200, conditioning: 50.0 }) fails RejectedTrial {
     rejection: :unbalanced(_, _),
@@ -210,17 +213,15 @@ fn outcome_on_leaving(exit: excursion.Excursion) -> Outcome {
   if exit.is_already_outside { :starts_outside } else { :leaves(exit.hours - 7.0, exit.side) }
 }
 
-const silica = "0,0\n50,0.265\n100,0.355"
-
 test "a search finds what plain runs of every count do" (setup: Setup) {
   settle_hours: NonNegative = each(0.0, 0.3, 30.0)
   target = Target { range: usual, settle_hours }
-  trials = Search { ..setup.search(), target }.best_trials(setup.design(silica), setup.room())
+  trials = Search { ..setup.search(), target }.best_trials(setup.design(kinked), setup.room())
   expect trials.map(trial => trial.gel.conditioning) == setup.search().conditionings
 
   var candidates = List<(Int, F64, Int)>()
   for at, trial in trials {
-    runs = List.filled_by(setup.max_packs, i => setup.guess(silica, i + 1, trial.gel.conditioning))
+    runs = List.filled_by(setup.max_packs, i => setup.guess(kinked, i + 1, trial.gel.conditioning))
     exits = runs.map(run => excursion.first(run, target))
     if exits.find_where(exit => exit is none) is some(i) {
       seen = runs[i].range(7.0 + settle_hours, 103.0)

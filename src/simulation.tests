@@ -1,11 +1,9 @@
 import ./curve { Range }
-import ./helpers { curve_of, isotherm_of, plain_case }
+import ./helpers { curve_of, isotherm_of, plain_case, steady }
 import ./model { NonNegative }
 
 // The accuracy that README.md gives, in % RH.
 const accuracy = 0.01
-
-fn steady(rh: F64, hours: F64) -> Curve { curve_of([(0.0, rh), (hours, rh)]) }
 
 fn settled_at(rh: F64) -> Start { Start { air_rh: rh, gel_rh: rh } }
 
@@ -248,7 +246,9 @@ test "a run is rejected when rounding keeps its steps tiny" {
   expect simulate(case, room, Start { air_rh: 33.0, gel_rh: 27.0 }) fails :unsolvable(_)
 }
 
-test "a run that once never finished is rejected" {
+// With these exact numbers, rounding swamps the error estimate, and can keep the steps too short
+// ever to reach the next reading. The water balance fails before the limit on tries is reached.
+test "a run with absurdly fast rates ends with a rejection, and doesn't step forever" {
   case = Case {
     volume: 0.0027494543057977887,
     saturation: 1.6358769727985583e-12,

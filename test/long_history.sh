@@ -1,6 +1,7 @@
 #!/bin/sh
 # Runs the built program on ten years of readings, one every five minutes, with a single spike.
 set -eu
+. "$(dirname "$0")/helpers.sh"
 
 awk 'BEGIN {
   print "hours,rh"
@@ -14,10 +15,6 @@ printf 'rh,water\n0,0\n40,0.22\n60,0.30\n100,0.355\n' > isotherm.csv
 simulate() {
   "$PROGRAM" --room room.csv --isotherm isotherm.csv --volume 0.5 --saturation 17.3 \
     --leak 48 --exchange 2 --safe-low 45 --safe-high 55 "$@"
-}
-
-expect_text() {
-  grep -qF -- "$2" "$1" || { echo "expected '$2' in $1, but got: $(tail -n 20 "$1")"; exit 1; }
 }
 
 # The spike at hour 75000 takes an empty case out of its range, and gel absorbs it.

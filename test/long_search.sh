@@ -2,6 +2,7 @@
 # Searches a year of 15-minute readings with 100 packs and five conditionings. The room is only
 # flooded in the last days, so every trial has to run for nearly the whole year.
 set -eu
+. "$(dirname "$0")/helpers.sh"
 
 awk 'BEGIN {
   print "hours,rh"
@@ -12,10 +13,6 @@ printf 'rh,water\n0,0\n40,0.22\n60,0.30\n100,0.355\n' > isotherm.csv
 simulate() {
   "$PROGRAM" --room room.csv --isotherm isotherm.csv --volume 0.5 --saturation 17.3 \
     --leak 2 --exchange 0.2 --safe-low 45 --safe-high 55 "$@"
-}
-
-expect_text() {
-  grep -qF -- "$2" "$1" || { echo "expected '$2' in $1, but got: $(tail -n 20 "$1")"; exit 1; }
 }
 
 started=$(date +%s)
