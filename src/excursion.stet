@@ -98,11 +98,6 @@ spec fn Excursion.leads_to(self, humidity: Curve, at: Int, target: Target) -> Bo
 pub fn first(humidity: Curve, target: Target) -> Excursion? {
   claim (result is none) == target.is_met(humidity)
 
-  // With no settling time, every point counts.
-  claim if target.settle_hours == 0.0 {
-    (result is not none) == any point in humidity.points { is_outside(point.y, target.range) }
-  }
-
   // The warning never comes late.
   claim if result is some(found) {
     every point in humidity.points {

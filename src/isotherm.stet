@@ -59,15 +59,13 @@ fn least_slope(curve: Curve) -> F64 {
 
 // Returns the position of each row that holds less water than the one before it.
 fn find_falls(table: [Row]) -> List<Int> {
-  claim every i in result {
-    1 <= i < table.size and table[i].point.y < table[i - 1].point.y
-  }
+  claim result == range_list(1, table.size).filter(i => table[i].point.y < table[i - 1].point.y)
 
+  // This follows from the claim above. But without it, proving that `from_rows` refuses every fall
+  // takes a long search.
   claim every i in 1..table.size {
     if table[i].point.y < table[i - 1].point.y { result.has(i) }
   }
-
-  claim result == range_list(1, table.size).filter(i => table[i].point.y < table[i - 1].point.y)
 
   var falls = List<Int>()
   for i in 1..table.size {

@@ -37,6 +37,7 @@ fn verdict(run: Run, target: Target) -> Text {
 }
 
 fn all_clear(target: Target, range: Str) -> Text {
+  // `verdict` needs this, to tell the two all-clears apart.
   claim result.starts_with("The case stays within") == (target.settle_hours == 0.0)
 
   if not target.has_settling_time() { return "The case stays within {range}." }
@@ -46,12 +47,15 @@ fn all_clear(target: Target, range: Str) -> Text {
   line
 }
 
+// `all_clear`'s claim needs this. The prover doesn't see by itself that a line which starts "Once"
+// can't also start "The", so this tells it which byte to compare.
 proof fn first_letters_differ(line: [u8], opening: [u8]) {
   require line.size > 0, opening.size > 0, line[0] != opening[0]
   claim not line.starts_with(opening)
 }
 
 fn of_excursion(found: Excursion, start_hours: F64, target: Target, range: Str) -> Text {
+  // `verdict` needs these, to know that a warning never opens like another verdict.
   claim not result.starts_with("The case stays within")
   claim not result.starts_with("Once settled, the case stays within")
   claim result.starts_with("The case starts")
