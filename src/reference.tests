@@ -31,7 +31,7 @@ table Gap | hours: F64 {
   day     | 24.0
 }
 
-data Setup {
+data DrawnRun {
   leak: Leak,
   gel: Gel,
   exchange: Exchange,
@@ -42,7 +42,7 @@ data Setup {
   readings: [(Gap, Rh); 4],
 }
 
-fn Setup.case(self) -> Case {
+fn DrawnRun.case(self) -> Case {
   Case {
     ..plain_case(),
     leak_per_day: @leak.per_day,
@@ -52,7 +52,7 @@ fn Setup.case(self) -> Case {
   }
 }
 
-fn Setup.room(self) -> Curve {
+fn DrawnRun.room(self) -> Curve {
   var pairs: List<(F64, F64)> = [(0.0, F64(@first_rh))], hours = 0.0
   for (gap, rh) in @readings {
     hours += gap.hours
@@ -62,7 +62,7 @@ fn Setup.room(self) -> Curve {
   curve_of(pairs)
 }
 
-fn Setup.start(self) -> Start { Start { air_rh: F64(@air_rh), gel_rh: F64(@gel_rh) } }
+fn DrawnRun.start(self) -> Start { Start { air_rh: F64(@air_rh), gel_rh: F64(@gel_rh) } }
 
 // The rest of the model shares no arithmetic with the program, and works in grams of water.
 fn held_per_gram(case: Case, rh: F64) -> F64 {
@@ -82,15 +82,15 @@ fn flows(case: Case, room_rh: F64, air: F64, gel: F64) -> (F64, F64) {
 }
 
 // An explicit method can't take the cliff's slope, so only the second test has that shape.
-type GentleSetup = Setup where it.shape != :cliff
+type GentleDrawnRun = DrawnRun where it.shape != :cliff
 
-test "the humidity is within 0.01 % RH of the midpoint method's" (setup: GentleSetup) {
-  (case, room) = (setup.case(), setup.room())
-  run = simulate(case, room, setup.start())
+test "the humidity is within 0.01 % RH of the midpoint method's" (drawn: GentleDrawnRun) {
+  (case, room) = (drawn.case(), drawn.room())
+  run = simulate(case, room, drawn.start())
 
   full = case.volume * case.saturation
-  var air = full * F64(setup.air_rh) / 100.0
-  var gel = case.gel_grams * held_per_gram(case, F64(setup.gel_rh))
+  var air = full * F64(drawn.air_rh) / 100.0
+  var gel = case.gel_grams * held_per_gram(case, F64(drawn.gel_rh))
   fastest_rate =
     1.0 + case.leak_per_day / 24.0 + case.exchange_per_hour * (1.0 + case.gel_grams * 0.4)
   for i in 1..room.points.size {
@@ -113,11 +113,11 @@ test "the humidity is within 0.01 % RH of the midpoint method's" (setup: GentleS
   }
 }
 
-test "the case is never damper or drier than everything around it" (setup: Setup) {
-  room = setup.room()
+test "the case is never damper or drier than everything around it" (drawn: DrawnRun) {
+  room = drawn.room()
   around = room.range(0.0, room.last().x)
-  start = setup.start()
-  inside = simulate(setup.case(), room, start).humidity.range(0.0, room.last().x)
+  start = drawn.start()
+  inside = simulate(drawn.case(), room, start).humidity.range(0.0, room.last().x)
   expect inside.low >= min(around.low, min(start.air_rh, start.gel_rh)) - 1e-4
   expect inside.high <= max(around.high, max(start.air_rh, start.gel_rh)) + 1e-4
 }

@@ -173,7 +173,7 @@ type Near = Int where 43 <= it <= 57
 type Wide = Int where 25 <= it <= 75
 type Few = Int where 1 <= it <= 6
 
-data Setup {
+data DrawnSearch {
   is_slow: Bool,
   hundreds_of_grams: Few,
   max_packs: Few,
@@ -182,7 +182,7 @@ data Setup {
   readings: [Wide; 3],
 }
 
-fn Setup.search(self) -> Search {
+fn DrawnSearch.search(self) -> Search {
   conditionings = @conditionings.map(rh => F64(rh))
   Search {
     ..packs_of(100 * @hundreds_of_grams, @max_packs, conditionings),
@@ -190,7 +190,7 @@ fn Setup.search(self) -> Search {
   }
 }
 
-fn Setup.design(self, rows: Str) -> Design {
+fn DrawnSearch.design(self, rows: Str) -> Design {
   Design {
     ..plain_design(),
     exchange_per_hour: if @is_slow { 0.005 } else { 0.2 },
@@ -198,12 +198,12 @@ fn Setup.design(self, rows: Str) -> Design {
   }
 }
 
-fn Setup.room(self) -> Curve {
+fn DrawnSearch.room(self) -> Curve {
   curve_of([(7.0, F64(@readings[0])), (31.0, F64(@readings[1])), (103.0, F64(@readings[2]))])
 }
 
 // Runs the whole record, even after the case has left its range.
-fn Setup.guess(self, rows: Str, packs: Int, rh: F64) -> Curve {
+fn DrawnSearch.guess(self, rows: Str, packs: Int, rh: F64) -> Curve {
   case = @design(rows).with_gel(F64(100 * @hundreds_of_grams * packs))
   air_rh = if @air_rh is some(given) { F64(given) } else { rh }
   simulation.simulate(case, @room(), Start { air_rh, gel_rh: rh }).humidity
@@ -213,15 +213,15 @@ fn outcome_on_leaving(exit: excursion.Excursion) -> Outcome {
   if exit.is_already_outside { :starts_outside } else { :leaves(exit.hours - 7.0, exit.side) }
 }
 
-test "a search finds what plain runs of every count do" (setup: Setup) {
+test "a search finds what plain runs of every count do" (drawn: DrawnSearch) {
   settle_hours: NonNegative = each(0.0, 0.3, 30.0)
   target = Target { range: usual, settle_hours }
-  trials = Search { ..setup.search(), target }.best_trials(setup.design(kinked), setup.room())
-  expect trials.map(trial => trial.gel.conditioning) == setup.search().conditionings
+  trials = Search { ..drawn.search(), target }.best_trials(drawn.design(kinked), drawn.room())
+  expect trials.map(trial => trial.gel.conditioning) == drawn.search().conditionings
 
   var candidates = List<(Int, F64, Int)>()
   for at, trial in trials {
-    runs = List.filled_by(setup.max_packs, i => setup.guess(kinked, i + 1, trial.gel.conditioning))
+    runs = List.filled_by(drawn.max_packs, i => drawn.guess(kinked, i + 1, trial.gel.conditioning))
     exits = runs.map(run => excursion.first(run, target))
     if exits.find_where(exit => exit is none) is some(i) {
       seen = runs[i].range(7.0 + settle_hours, 103.0)
@@ -248,16 +248,16 @@ test "a search finds what plain runs of every count do" (setup: Setup) {
 
 // These rows end on the safe limits, so a plain run is rejected exactly when it isn't safe.
 test "where the rows end on the limits, a trial lasts until its plain run is rejected" (
-  setup: Setup,
+  drawn: DrawnSearch,
 ) {
   rows = "45,0.24\n50,0.265\n55,0.28"
-  gel = Gel { packs: setup.max_packs, conditioning: F64(setup.conditionings[0]) }
-  trial = setup.search().trial(setup.design(rows), setup.room(), gel) catch rejected {
+  gel = Gel { packs: drawn.max_packs, conditioning: F64(drawn.conditionings[0]) }
+  trial = drawn.search().trial(drawn.design(rows), drawn.room(), gel) catch rejected {
     expect rejected.rejection == :gel_off_isotherm and not 45.0 <= gel.conditioning <= 55.0
     return
   }
 
-  run = setup.guess(rows, gel.packs, gel.conditioning) catch :air_off_isotherm(found) {
+  run = drawn.guess(rows, gel.packs, gel.conditioning) catch :air_off_isotherm(found) {
     expect trial.outcome == outcome_on_leaving(found)
     return
   }
