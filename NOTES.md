@@ -46,8 +46,7 @@ These are the ones that neither SPEC.md nor README.md gives.
 ### Runs
 - A case that's outside the safe range when its settling time ends, or at the start if it has none,
   is reported as such, even if it comes inside later.
-- The room may go beyond the isotherm's rows. So may the case if the gel takes no part, as with
-  `--exchange 0`.
+- The room may go beyond the isotherm's rows.
 - A run is rejected if it tries ten million steps between two readings of the room, or needs a step
   that's too short to add to the hour that it has reached. When that happens depends on the gel's
   mass as well as its speed: starting out of equilibrium at hour 499,000, in 0.5 m³, 500 kg was
