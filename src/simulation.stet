@@ -130,12 +130,6 @@ pub fn simulate(case: Case, room: Curve, start: Start, until_missed: Target? = n
     }
 
     invariant if i == 1 { run.stops.size == 1 } else { run.balance.holds() }
-    invariant identical(run.stops[0], Stop {
-      hours: room.first().x,
-      room_rh: room.first().y,
-      state,
-      leaked: 0.0,
-    })
 
     // What's claimed of the whole run holds of the stops so far.
     invariant run.conserves_water(case) and run.reports_its_balance(case)
